@@ -1,0 +1,31 @@
+// Numbers written in letters, for references and escaped characters.
+//
+// A numeral is in base 26. Its last digit is a small letter and the others are capitals, so it
+// shows where it ends, and can stand next to a word's decimal length: a is 0, z is 25 and Ba is 26.
+
+import scan { Scanner }
+
+const radix = 26
+
+pub fn write(edit out: Text, number: Size) {
+  write_capitals(edit out, number / radix)
+  out.push(u8('a' + number % radix))
+}
+
+fn write_capitals(edit out: Text, number: Size) {
+  if number == 0 { return }
+  write_capitals(edit out, number / radix)
+  out.push(u8('A' + number % radix))
+}
+
+// Returns none if the numeral is missing, cut short or too large for a Size.
+pub fn read(edit input: Scanner) -> Size? {
+  var number: Size = 0
+  loop {
+    match try input.next() {
+      letter if letter is 'A'..='Z' => number = try Size.of(number * radix + Int(letter) - 'A')
+      letter if letter is 'a'..='z' => return Size.of(number * radix + Int(letter) - 'a')
+      else => return none
+    }
+  }
+}
