@@ -45,3 +45,39 @@ test "only the spelling that mangle writes is valid" {
   expect demangle(each("Mg_02abE", "Mg_1a1bE", "Mg_U2abE", "Mg_U2a_DuE", "Mg_02ab0E")) is none
   expect demangle(each("Mg_3a.bE", "Mg_1éE", "Mg_U1_AIzE", "Mg_KU2_BgaE", "mg_2abE")) is none
 }
+
+test "a repeated word becomes a reference" {
+  expect mangle("shop.Map<Text, List<Text>>") == "Mg_4shopD3MapL4TextC4ListLRdGGE"
+  expect demangle("Mg_4shopD3MapL4TextC4ListLRdGGE") == "shop.Map<Text, List<Text>>"
+}
+
+test "so does the start of a path, and a type with its arguments" {
+  expect mangle("app.shop.Cart<app.shop.Item>") == "Mg_3appD4shopD4CartLRcD4ItemGE"
+  expect mangle("Pair<List<Int>, List<Int>>") == "Mg_4PairL4ListL3IntGCRdGE"
+  expect mangle("Pair<Of<A,B>, Of<A, B>>") == "Mg_4PairL2OfL1AK1BGCRbL1AC1BGGE"
+}
+
+test "a reference that would be just as long isn't used" {
+  expect mangle("T<T>") == "Mg_1TL1TGE"
+  expect mangle("Tt<Tt>") == "Mg_2TtLRaGE"
+}
+
+test "from piece 26 on, a reference has to save one more letter" {
+  expect mangle("x,".repeat(25) + "ab,ab").ends_with("2abKRzE")
+  expect mangle("x,".repeat(26) + "ab,ab").ends_with("2abK2abE")
+  expect mangle("x,".repeat(26) + "abc,abc").ends_with("3abcKRBaE")
+}
+
+test "a reference that's missing, needless or to a later piece isn't valid" {
+  expect demangle(each("Mg_2TtL2TtGE", "Mg_1TLRaGE", "Mg_2TtLRbGE", "Mg_RaE", "Mg_2TtLRAaGE"))
+    is none
+}
+
+test "every short name decodes to itself" {
+  tokens = ["ab", "T", ".", "<", ">", ", "]
+  var names: List<Text> = [""]
+  for _ in 0..6 {
+    names = names.flat_map(name => tokens.map(token => name + token))
+    for name in names { expect demangle(mangle(name)) == name }
+  }
+}

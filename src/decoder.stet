@@ -2,23 +2,67 @@
 
 import scan
 import ./format { Mark }
+import ./numerals
 import ./words
+
+// Where a piece is in the name.
+type Piece { start: Size, end: Size }
+
+type Decoder {
+  name: Text = "",
+  pieces: List<Piece> = [],
+  path_start: Size = 0,
+  enclosing: List<Size> = [],  // The starts of the paths whose brackets are open, outermost first.
+}
 
 // Follows the identifier's codes, without asking whether the encoder would have chosen them.
 // Returns none if they can't be followed.
 pub fn decode(identifier: Str) -> Text? {
-  var input = scan.new(try identifier.strip_prefix(format.prefix)), name = ""
+  var input = scan.new(try identifier.strip_prefix(format.prefix)), decoder = Decoder {}
   loop {
     code = try input.peek_byte()
     if code == format.end_code {
-      return if input.remaining() == 1 { name } else { none }
+      return if input.remaining() == 1 { decoder.name } else { none }
     }
 
-    if Mark.all.first_where(each => each.code == code) is some(mark) {
+    if code == format.reference_code {
       _ = input.next()
-      name.add(mark.spelling)
+      decoder.repeat(try decoder.pieces.get(try numerals.read(edit input)))
+    } else if Mark.all.first_where(each => each.code == code) is some(mark) {
+      _ = input.next()
+      decoder.add_mark(mark)
     } else {
-      name.add(try words.read(edit input))
+      decoder.add_word(try words.read(edit input))
     }
   }
 }
+
+fn Decoder.add_word(edit self, word: Str) {
+  start = @name.size
+  @name.add(word)
+  @end_piece(start)
+  if start != @path_start { @end_piece(@path_start) }
+}
+
+fn Decoder.repeat(edit self, piece: Piece) {
+  start = @name.size
+  @name.add(copy @name[piece.start..piece.end])
+  if start != @path_start { @end_piece(@path_start) }
+}
+
+fn Decoder.add_mark(edit self, mark: Mark) {
+  @name.add(mark.spelling)
+  match mark {
+    :dot => {}
+    :open => @enclosing.push(replace(edit @path_start, @name.size))
+    :comma | :spaced_comma => @path_start = @name.size
+    :close => if @enclosing.pop() is some(start) {
+      @path_start = start
+      @end_piece(start)
+    } else {
+      @path_start = @name.size
+    }
+  }
+}
+
+fn Decoder.end_piece(edit self, start: Size) { @pieces.push(Piece { start, end: @name.size }) }

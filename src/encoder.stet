@@ -1,19 +1,39 @@
 // Turns a name into an identifier.
+//
+// Each piece is spelled out first. When it ends and turns out to be a repeat, its spelling is
+// swapped for a reference if that's shorter. So what's compared is the real length of each.
 
 import scan
+import ./catalog { Catalog, Id }
 import ./format { Mark }
+import ./numerals
 import ./words
 
+// How much had been written, and how many pieces had been numbered, when a piece began.
+type Start { size: Size, piece_count: Size }
+
+// A path that's being written. Its text so far is none until it has any.
+type Path { start: Start, text: Id? = none }
+
+type Encoder {
+  out: Text,
+  piece_count: Size = 0,
+  catalog: Catalog = Catalog(),
+  path: Path,
+  enclosing: List<Path> = [],  // The paths whose brackets are open, outermost first.
+}
+
 pub fn encode(name: Str) -> Text {
-  var out: Text = format.prefix, input = scan.new(name)
+  start = Start { size: format.prefix.size, piece_count: 0 }
+  var encoder = Encoder { out: format.prefix, path: Path { start } }, input = scan.new(name)
   while not input.is_at_end() {
     word = input.eat_until_one_of(format.mark_starts)
-    if not word.is_empty() { words.write(edit out, word) }
-    if eat_mark(edit input) is some(mark) { out.push(mark.code) }
+    if not word.is_empty() { encoder.add_word(word) }
+    if eat_mark(edit input) is some(mark) { encoder.add_mark(mark) }
   }
 
-  out.push(format.end_code)
-  out
+  encoder.out.push(format.end_code)
+  encoder.out
 }
 
 fn eat_mark(edit input: scan.Scanner) -> Mark? {
@@ -22,4 +42,76 @@ fn eat_mark(edit input: scan.Scanner) -> Mark? {
   }
 
   none
+}
+
+fn Encoder.add_word(edit self, word: Str) {
+  from word
+
+  start = @here()
+  words.write(edit @out, word)
+  word_text = @catalog.word(word)
+  @end_piece(start, word_text)
+
+  starts_path = @path.text is none
+  path_text = @extend_path(word_text)
+  if not starts_path { @end_piece(@path.start, path_text) }
+}
+
+fn Encoder.add_mark(edit self, mark: Mark) {
+  @out.push(mark.code)
+  match mark {
+    :dot => _ = @extend_path(@catalog.mark(mark))
+    :open => {
+      _ = @extend_path(@catalog.mark(mark))
+      @enclosing.push(@path)
+      @start_path()
+    }
+    :comma | :spaced_comma => {
+      if @end_argument(mark) is not none { @enclosing.push(@path) }
+      @start_path()
+    }
+    :close => if @end_argument(mark) is some(text) {
+      @end_piece(@path.start, text)
+    } else {
+      @start_path()
+    }
+  }
+}
+
+// Goes back to the enclosing path, and returns its text with this argument and its mark added.
+// Returns none if no bracket is open.
+fn Encoder.end_argument(edit self, mark: Mark) -> Id? {
+  outer = try @enclosing.pop()
+  argument = replace(edit @path, outer)
+  @extend_path(@catalog.join(argument.text, @catalog.mark(mark)))
+}
+
+fn Encoder.start_path(edit self) { @path = Path { start: @here() } }
+
+fn Encoder.extend_path(edit self, addition: Id) -> Id {
+  text = @catalog.join(@path.text, addition)
+  @path.text = text
+  text
+}
+
+fn Encoder.here(self) -> Start { Start { size: @out.size, piece_count: @piece_count } }
+
+// Numbers the piece that was just spelled out, or else swaps it for a reference.
+fn Encoder.end_piece(edit self, start: Start, text: Id) {
+  earlier = @catalog.earlier_piece(text, @piece_count)
+  if earlier is some(number) and refer_if_shorter(edit @out, start.size, number) {
+    // The pieces inside it give up their numbers. They're repeats too, so nothing refers to them.
+    @piece_count = start.piece_count
+  } else {
+    @piece_count += 1
+  }
+}
+
+// Returns whether it swapped all that follows `start` for a reference.
+fn refer_if_shorter(edit out: Text, start: Size, number: Size) -> Bool {
+  if start + 1 + numerals.size(number) >= out.size { return false }
+  out.truncate(start)
+  out.push(format.reference_code)
+  numerals.write(edit out, number)
+  true
 }

@@ -1,7 +1,15 @@
 // The parts of the format that the encoder and the decoder both have to know.
+//
+// A *path* is a whole name or one of its type arguments. A *piece* is a word, or a path from its
+// start to the end of a later word or closing bracket. Each piece that's spelled out gets the next
+// number when it ends, so `a.B<C>` numbers `a`, `B`, `a.B`, `C` and `a.B<C>` from 0 to 4. A
+// reference stands for the piece with its number, and gets no number of its own.
 
 // It's long enough that a word in a log won't be a valid identifier by chance.
 pub const prefix = "Mg_"
+
+// A reference is this code and a numeral.
+pub const reference_code: Ascii = 'R'
 
 // Only the end of an identifier has this code, so one that's cut short is never valid.
 pub const end_code: Ascii = 'E'

@@ -7,6 +7,11 @@ import scan { Scanner }
 
 const radix = 26
 
+// Returns how many letters `write` would add.
+pub fn size(number: Size) -> Size {
+  if number < radix { 1 } else { 1 + size(number / radix) }
+}
+
 pub fn write(edit out: Text, number: Size) {
   write_capitals(edit out, number / radix)
   out.push(u8('a' + number % radix))

@@ -20,6 +20,10 @@ test "a numeral reads back, whatever follows it" (number: Size, after: Text) {
   expect input.remaining() == after.size
 }
 
+test "a numeral's size is known before it's written" (number: Size) {
+  expect size(number) == written(number).size
+}
+
 test "a numeral that's missing, cut short or too large is refused" {
   expect read_from(each("", "7", "B", "B_a", "é", "ZZZZZZZZZZZZZZZZZZZZz")) is none
 }
