@@ -1,3 +1,5 @@
+import ./src/numerals
+
 test "each word gets its length, and each mark a letter" {
   expect mangle("main") == "Mg_4mainE"
   expect mangle("shop.Map<Text, Int>") == "Mg_4shopD3MapL4TextC3IntGE"
@@ -80,4 +82,38 @@ test "every short name decodes to itself" {
     names = names.flat_map(name => tokens.map(token => name + token))
     for name in names { expect demangle(mangle(name)) == name }
   }
+}
+
+// Each level has the one before it twice, as in `Pair<Pair<Int,Int>,Pair<Int,Int>>`.
+fn doubling_name(levels: Int) -> Text {
+  var name = "Int"
+  for _ in 0..levels { name = "Pair<{name},{name}>" }
+  name
+}
+
+// The identifier that `doubling_name` would have if references could stand for any amount of text.
+fn doubling_identifier(levels: Int) -> Text {
+  var identifier = "Mg_4PairL" + "RaL".repeat(levels - 1) + "3Int"
+  for level in 1..=levels {
+    identifier.add("KR")
+    numerals.write(edit identifier, level)
+    identifier.add("G")
+  }
+
+  identifier + "E"
+}
+
+test "a name that doubles at each level gets an identifier that doesn't" {
+  expect mangle(doubling_name(9)) == doubling_identifier(9)
+}
+
+test "an identifier that would fill memory isn't valid" {
+  expect demangle(doubling_identifier(each(10, 40, 500))) is none
+}
+
+test "a name that could shrink more than 100 times is shrunk less, and still decodes" {
+  name = each(doubling_name(10), doubling_name(13), ("w".repeat(2000) + ",").repeat(150))
+  identifier = mangle(name)
+  expect identifier.size * 50 < name.size <= identifier.size * 100
+  expect demangle(identifier) == name
 }

@@ -16,8 +16,9 @@ type Decoder {
 }
 
 // Follows the identifier's codes, without asking whether the encoder would have chosen them.
-// Returns none if they can't be followed.
+// Returns none if they can't be followed, or stand for more text than the format allows.
 pub fn decode(identifier: Str) -> Text? {
+  max_size = identifier.size * format.max_growth
   var input = scan.new(try identifier.strip_prefix(format.prefix)), decoder = Decoder {}
   loop {
     code = try input.peek_byte()
@@ -27,7 +28,9 @@ pub fn decode(identifier: Str) -> Text? {
 
     if code == format.reference_code {
       _ = input.next()
-      decoder.repeat(try decoder.pieces.get(try numerals.read(edit input)))
+      piece = try decoder.pieces.get(try numerals.read(edit input))
+      if decoder.name.size + piece.end - piece.start > max_size { return none }
+      decoder.repeat(piece)
     } else if Mark.all.first_where(each => each.code == code) is some(mark) {
       _ = input.next()
       decoder.add_mark(mark)

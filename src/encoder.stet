@@ -17,6 +17,7 @@ type Path { start: Start, text: Id? = none }
 
 type Encoder {
   out: Text,
+  covered: Size = 0,  // How many bytes of the name `out` stands for.
   piece_count: Size = 0,
   catalog: Catalog = Catalog(),
   path: Path,
@@ -49,6 +50,7 @@ fn Encoder.add_word(edit self, word: Str) {
 
   start = @here()
   words.write(edit @out, word)
+  @covered += word.size
   word_text = @catalog.word(word)
   @end_piece(start, word_text)
 
@@ -59,6 +61,7 @@ fn Encoder.add_word(edit self, word: Str) {
 
 fn Encoder.add_mark(edit self, mark: Mark) {
   @out.push(mark.code)
+  @covered += mark.spelling.size
   match mark {
     :dot => _ = @extend_path(@catalog.mark(mark))
     :open => {
@@ -99,7 +102,7 @@ fn Encoder.here(self) -> Start { Start { size: @out.size, piece_count: @piece_co
 // Numbers the piece that was just spelled out, or else swaps it for a reference.
 fn Encoder.end_piece(edit self, start: Start, text: Id) {
   earlier = @catalog.earlier_piece(text, @piece_count)
-  if earlier is some(number) and refer_if_shorter(edit @out, start.size, number) {
+  if earlier is some(number) and try_reference(edit @out, start.size, number, @covered) {
     // The pieces inside it give up their numbers. They're repeats too, so nothing refers to them.
     @piece_count = start.piece_count
   } else {
@@ -108,8 +111,9 @@ fn Encoder.end_piece(edit self, start: Start, text: Id) {
 }
 
 // Returns whether it swapped all that follows `start` for a reference.
-fn refer_if_shorter(edit out: Text, start: Size, number: Size) -> Bool {
-  if start + 1 + numerals.size(number) >= out.size { return false }
+fn try_reference(edit out: Text, start: Size, number: Size, covered: Size) -> Bool {
+  new_size = start + 1 + numerals.size(number)
+  if new_size >= out.size or covered > new_size * format.max_growth { return false }
   out.truncate(start)
   out.push(format.reference_code)
   numerals.write(edit out, number)

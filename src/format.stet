@@ -14,6 +14,11 @@ pub const reference_code: Ascii = 'R'
 // Only the end of an identifier has this code, so one that's cut short is never valid.
 pub const end_code: Ascii = 'E'
 
+// References can nest, so a line of them could stand for more text than any machine holds. To rule
+// that out, a name is never more than this many times as long as its identifier. It's no limit on
+// names, since the encoder spells a piece out again where a reference would break this.
+pub const max_growth = 100
+
 // The punctuation between a name's words. A mark comes before any other that's a prefix of it.
 pub table Mark | spelling: Str | code: Ascii {
   dot          | "."           | 'D'
