@@ -117,3 +117,27 @@ test "a name that could shrink more than 100 times is shrunk less, and still dec
   expect identifier.size * 50 < name.size <= identifier.size * 100
   expect demangle(identifier) == name
 }
+
+test "a name that's a reserved word doesn't need padding" {
+  expect mangle("class", ["class", "int"]) == "Mg_5classE"
+}
+
+test "an identifier is padded until it isn't reserved" {
+  expect mangle("a", ["Mg_1aE"]) == "Mg_1aXE"
+  expect mangle("a", ["Mg_1aXE", "Mg_1aE", "Mg_1aXXXE", "Mg_1aE"]) == "Mg_1aXXE"
+  expect mangle("a", ["Mg_1aXE"]) == "Mg_1aE"
+}
+
+test "padding is told apart from a word that ends in X" {
+  expect demangle("Mg_1aXE") == "a" and demangle("Mg_2aXE") == "aX" and demangle("Mg_2aXXE") == "aX"
+  expect demangle(each("Mg_1aX", "Mg_1aEX", "Mg_X1aE", "Mg_1aXDE", "Mg_1aXEE")) is none
+}
+
+test "each identifier that's reserved in turn gives way to another for the same name" (name: Text) {
+  var reserved = List<Text>()
+  for _ in 0..4 {
+    identifier = mangle(name, reserved)
+    expect not reserved.has(identifier) and demangle(identifier) == name
+    reserved.push(identifier)
+  }
+}

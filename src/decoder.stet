@@ -15,16 +15,15 @@ type Decoder {
   enclosing: List<Size> = [],  // The starts of the paths whose brackets are open, outermost first.
 }
 
-// Follows the identifier's codes, without asking whether the encoder would have chosen them.
-// Returns none if they can't be followed, or stand for more text than the format allows.
+// Follows the identifier's codes up to its padding or its end code, without asking whether the
+// encoder would have chosen them. Returns none if they can't be followed, or stand for more text
+// than the format allows.
 pub fn decode(identifier: Str) -> Text? {
   max_size = identifier.size * format.max_growth
   var input = scan.new(try identifier.strip_prefix(format.prefix)), decoder = Decoder {}
   loop {
     code = try input.peek_byte()
-    if code == format.end_code {
-      return if input.remaining() == 1 { decoder.name } else { none }
-    }
+    if code == format.padding_code or code == format.end_code { return decoder.name }
 
     if code == format.reference_code {
       _ = input.next()

@@ -24,6 +24,7 @@ type Encoder {
   enclosing: List<Path> = [],  // The paths whose brackets are open, outermost first.
 }
 
+// Returns the identifier without its padding and its end code.
 pub fn encode(name: Str) -> Text {
   start = Start { size: format.prefix.size, piece_count: 0 }
   var encoder = Encoder { out: format.prefix, path: Path { start } }, input = scan.new(name)
@@ -33,7 +34,6 @@ pub fn encode(name: Str) -> Text {
     if eat_mark(edit input) is some(mark) { encoder.add_mark(mark) }
   }
 
-  encoder.out.push(format.end_code)
   encoder.out
 }
 

@@ -11,6 +11,9 @@ pub const prefix = "Mg_"
 // A reference is this code and a numeral.
 pub const reference_code: Ascii = 'R'
 
+// This goes before the end code, as many times as it takes to avoid the reserved words.
+pub const padding_code: Ascii = 'X'
+
 // Only the end of an identifier has this code, so one that's cut short is never valid.
 pub const end_code: Ascii = 'E'
 
