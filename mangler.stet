@@ -6,6 +6,7 @@ pub module
 import ./src/decoder
 import ./src/encoder
 import ./src/format
+import ./src/logs
 
 // Returns the identifier for a name. Any text is a name, and it's kept exactly, spaces included.
 // The identifier is never one of `reserved`, which are compared exactly.
@@ -33,4 +34,30 @@ pub fn demangle(identifier: Str) -> Text? {
 
 fn is_ending(text: [u8]) -> Bool {
   text.last() == format.end_code and text[..text.size - 1].all(code => code == format.padding_code)
+}
+
+// Returns the log with each identifier replaced by its name. An identifier counts only if it's
+// whole and valid, and isn't part of a longer run of ASCII letters, digits and underscores.
+//
+// None spans two lines, so a long log can be passed a line at a time.
+pub fn demangle_log(log: Str) -> Text {
+  demangle_log_bytes(log).into_text() else panic("only ASCII is replaced, and only by text")
+}
+
+// Does the same for a log that may not be valid UTF-8.
+pub fn demangle_log_bytes(log: [u8]) -> List<u8> {
+  var out = List<u8>(), start: Size = 0
+  while start < log.size {
+    end = logs.token_end(log, start)
+    token = log[start..end]
+    if name_of(token) is some(name) { logs.write_name(edit out, name) } else { out.extend(token) }
+    start = end
+  }
+
+  out
+}
+
+fn name_of(token: [u8]) -> Text? {
+  // Few tokens have the prefix, so this saves checking that the rest are UTF-8.
+  if token.starts_with(format.prefix) { demangle(try token.utf8()) } else { none }
 }

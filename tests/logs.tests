@@ -1,0 +1,58 @@
+import mangler { demangle_log, demangle_log_bytes, mangle }
+
+test "every identifier in a log is made readable" {
+  log = "a.c:3: undefined `Mg_4shopD3MapL4TextC4ListLRdGGE'\r\n  in Mg_4mainXE(Mg_U4caf_IzE*)\n"
+  expect demangle_log(log) == "a.c:3: undefined `shop.Map<Text, List<Text>>'\r\n  in main(café*)\n"
+}
+
+test "an identifier may touch anything that couldn't be part of it" {
+  before = each("", " ", ".", "::", "找不到", "\u{1b}")
+  after = each("", "\n", "+0x1c", ".cold", "。")
+  expect demangle_log("{before}Mg_1aD1bE{after}") == "{before}a.b{after}"
+}
+
+test "anything that isn't a complete valid identifier is left alone" {
+  log = each(
+    "",
+    "Mg_",
+    "Mg_4main",
+    "Mg_4ma...",
+    "Mg_4ma\ninE",
+    "Mg_5mainE",
+    "Mg_04mainE",
+    "Mg_4mainRzE",
+    "Mg_4mainEs",
+    "Mg_4mainE_2",
+    "xMg_4mainE",
+    "_Mg_4mainE",
+    "Mg_4mainEMg_4mainE",
+  )
+
+  expect demangle_log(log) == log
+}
+
+test "a broken identifier doesn't hide the next one" {
+  expect demangle_log("Mg_9a Mg_1bE Mg_1cE") == "Mg_9a b c"
+}
+
+test "an identifier that a compiler has highlighted is found" {
+  color = each("\u{1b}[1m", "\u{1b}[01;31m\u{1b}[K", "\u{1b}[38:5:9m")
+  expect demangle_log("{color}Mg_4mainE\u{1b}[m") == "{color}main\u{1b}[m"
+}
+
+test "a color code that's cut short is left alone" {
+  broken = each("\u{1b}", "\u{1b}[", "\u{1b}[31;")
+  expect demangle_log("{broken} Mg_1aE {broken}") == "{broken} a {broken}"
+}
+
+test "a name that looks like an identifier is decoded just once" {
+  expect demangle_log(mangle("Mg_1aE")) == "Mg_1aE"
+}
+
+test "a name can't forge a line or control a terminal" {
+  expect demangle_log(mangle("a\nb\u{1b}[2J\u{202e}")) == `a\u{a}b\u{1b}[2J\u{202e}`
+}
+
+test "bytes that aren't UTF-8 are kept" {
+  expect demangle_log_bytes(concat([[0xff, 0], "Mg_1aE", [0xc3]])) == [0xff, 0, 'a', 0xc3]
+}
