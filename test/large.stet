@@ -1,0 +1,44 @@
+// Runs very large and hostile inputs through the package, and prints how long each takes. A step
+// that was quadratic or recursive would hang or crash here.
+
+import mangler { demangle, demangle_log, mangle }
+
+data WrongAnswer { case: Text }
+
+fn check(case: Str, is_right: fn() -> Bool) {
+  start = Clock.monotonic()
+  if not is_right() { fail WrongAnswer { case } }
+  Console.print("{case}: {Clock.monotonic() - start}")
+}
+
+fn reads_back(name: Str) -> Bool { demangle(mangle(name)) == name }
+
+fn main() {
+  nested = "List<".repeat(250_000) + "Int" + ">".repeat(250_000)
+  check("two types, each 250,000 levels deep", () => reads_back("Pair<{nested}, {nested}>"))
+
+  path = "ab.".repeat(250_000) + "end"
+  check("two paths, each of 250,000 words", () => reads_back("Pair<{path}, {path}>"))
+
+  words = List.filled_by(250_000, i => "w{i}").join(", ")
+  check("250,000 different arguments, twice", () => reads_back("Row<{words}, {words}>"))
+  check("a word of a million foreign characters", () => reads_back("名".repeat(1_000_000)))
+
+  check("100,000 ordinary names", () => {
+    List.filled_by(100_000, i => "shop.Map<Item{i}, List<Item{i}>>").all(name => reads_back(name))
+  })
+
+  name = "shop.Map<Text, List<Text>>"
+  line = "2027-01-07T09:00:00Z error: worker 12 found no definition of `NAME' in orders.o\n"
+  log = line.replace("NAME", mangle(name)).repeat(200_000)
+  readable = line.replace("NAME", name).repeat(200_000)
+  check("a log of 200,000 lines", () => demangle_log(log) == readable)
+
+  // Each line's references would double its name 24 times, or its length is a lie.
+  doubling = "bcdefghijklmnopqrstuvwxy".char_list().map(digit => "KR{digit}G").join("")
+  hostile = "Mg_4PairL{"RaL".repeat(23)}3Int{doubling}E Mg_999999999999aE\n".repeat(20_000)
+  check("a hostile log of 20,000 lines", () => demangle_log(hostile) == hostile)
+
+  endless = "Mg_9".repeat(2_000_000) + "\u{1b}[1;".repeat(2_000_000)
+  check("a log of starts that never end", () => demangle_log(endless) == endless)
+}
