@@ -6,7 +6,7 @@ import ./numerals
 import ./words
 
 // Where a piece is in the name.
-type Piece { start: Size, end: Size }
+type Piece { start: Size, end: Size, is_word: Bool }
 
 type Decoder {
   name: Text = "",
@@ -15,9 +15,13 @@ type Decoder {
   enclosing: List<Size> = [],  // The starts of the paths whose brackets are open, outermost first.
 }
 
-// Follows the identifier's codes up to its padding or its end code, without asking whether the
-// encoder would have chosen them. Returns none if they can't be followed, or stand for more text
-// than the format allows.
+// Follows the identifier's codes up to its padding or its end code. Returns none if they can't be
+// followed, or stand for more text than the format allows.
+//
+// The caller finds out whether the encoder would have chosen these codes, by encoding the name.
+// That takes memory for each different piece. So two kinds of forgery are refused here, which
+// could each make a hundred new pieces from one reference: a word with marks hidden in it, and a
+// reference to several words in the middle of a path.
 pub fn decode(identifier: Str) -> Text? {
   max_size = identifier.size * format.max_growth
   var input = scan.new(try identifier.strip_prefix(format.prefix)), decoder = Decoder {}
@@ -29,12 +33,15 @@ pub fn decode(identifier: Str) -> Text? {
       _ = input.next()
       piece = try decoder.pieces.get(try numerals.read(edit input))
       if decoder.name.size + piece.end - piece.start > max_size { return none }
+      if not piece.is_word and decoder.name.size != decoder.path_start { return none }
       decoder.repeat(piece)
     } else if Mark.all.first_where(each => each.code == code) is some(mark) {
       _ = input.next()
       decoder.add_mark(mark)
     } else {
-      decoder.add_word(try words.read(edit input))
+      word = try words.read(edit input)
+      if word.bytes.find_in(format.mark_starts) is not none { return none }
+      decoder.add_word(word)
     }
   }
 }
@@ -42,7 +49,7 @@ pub fn decode(identifier: Str) -> Text? {
 fn Decoder.add_word(edit self, word: Str) {
   start = @name.size
   @name.add(word)
-  @end_piece(start)
+  @end_piece(start, is_word: true)
   if start != @path_start { @end_piece(@path_start) }
 }
 
@@ -67,4 +74,6 @@ fn Decoder.add_mark(edit self, mark: Mark) {
   }
 }
 
-fn Decoder.end_piece(edit self, start: Size) { @pieces.push(Piece { start, end: @name.size }) }
+fn Decoder.end_piece(edit self, start: Size, is_word: Bool = false) {
+  @pieces.push(Piece { start, end: @name.size, is_word })
+}

@@ -39,6 +39,11 @@ fn main() {
   hostile = "Mg_4PairL{"RaL".repeat(23)}3Int{doubling}E Mg_999999999999aE\n".repeat(20_000)
   check("a hostile log of 20,000 lines", () => demangle_log(hostile) == hostile)
 
+  // These stand for paths of 30 million words, which would take gigabytes to encode.
+  spliced = "Mg_1a" + "D1a".repeat(119) + "DRJe".repeat(250_000) + "E"
+  hidden = "Mg_U280" + "a_Bu".repeat(140) + "DRa".repeat(250_000) + "E"
+  check("two forged paths", () => demangle(spliced) is none and demangle(hidden) is none)
+
   endless = "Mg_9".repeat(2_000_000) + "\u{1b}[1;".repeat(2_000_000)
   check("a log of starts that never end", () => demangle_log(endless) == endless)
 }
