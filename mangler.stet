@@ -11,14 +11,20 @@ import ./src/logs
 // Returns the identifier for a name. Any text is a name, and it's kept exactly, spaces included.
 // The identifier is never one of `reserved`, which are compared exactly.
 pub fn mangle(name: Str, reserved: [Text] = []) -> Text {
-  var identifier = encoder.encode(name)
-  identifier.push(format.end_code)
+  claim demangle(result) == name
+  claim format.is_legal(result) and not reserved.has(result)
+
+  codes = encoder.encode(name)
+  var ending = Text.of([format.end_code]), identifier = codes + ending
   while reserved.has(identifier) {
-    _ = identifier.pop()
-    identifier.push(format.padding_code)
-    identifier.push(format.end_code)
+    invariant is_ending(ending) and identifier == codes + ending
+
+    ending = Text.of([format.padding_code]) + ending
+    identifier = codes + ending
   }
 
+  // Two names with one identifier would be linked as one, so a bug has to stop here.
+  if decoder.decode(identifier) != name { panic("an identifier decodes to its name") }
   identifier
 }
 

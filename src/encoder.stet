@@ -5,12 +5,12 @@
 
 import scan
 import ./catalog { Catalog, Id }
-import ./format { Mark }
+import ./format { Mark, is_legal }
 import ./numerals
 import ./words
 
 // How much had been written, and how many pieces had been numbered, when a piece began.
-type Start { size: Size, piece_count: Size }
+type Start { size: Size, piece_count: Size } where size > 0
 
 // A path that's being written. Its text so far is none until it has any.
 type Path { start: Start, text: Id? = none }
@@ -26,9 +26,13 @@ type Encoder {
 
 // Returns the identifier without its padding and its end code.
 pub fn encode(name: Str) -> Text {
+  claim is_legal(result)
+
   start = Start { size: format.prefix.size, piece_count: 0 }
   var encoder = Encoder { out: format.prefix, path: Path { start } }, input = scan.new(name)
   while not input.is_at_end() {
+    invariant is_legal(encoder.out)
+
     word = input.eat_until_one_of(format.mark_starts)
     if not word.is_empty() { encoder.add_word(word) }
     if eat_mark(edit input) is some(mark) { encoder.add_mark(mark) }
@@ -47,6 +51,7 @@ fn eat_mark(edit input: scan.Scanner) -> Mark? {
 
 fn Encoder.add_word(edit self, word: Str) {
   from word
+  claim if is_legal(old @out) { is_legal(@out) }
 
   start = @here()
   words.write(edit @out, word)
@@ -60,6 +65,8 @@ fn Encoder.add_word(edit self, word: Str) {
 }
 
 fn Encoder.add_mark(edit self, mark: Mark) {
+  claim if is_legal(old @out) { is_legal(@out) }
+
   @out.push(mark.code)
   @covered += mark.spelling.size
   match mark {
@@ -112,6 +119,9 @@ fn Encoder.end_piece(edit self, start: Start, text: Id) {
 
 // Returns whether it swapped all that follows `start` for a reference.
 fn try_reference(edit out: Text, start: Size, number: Size, covered: Size) -> Bool {
+  claim if result { out.size < old out.size } else { out == old out }
+  claim if is_legal(old out) and start > 0 { is_legal(out) }
+
   new_size = start + 1 + numerals.size(number)
   if new_size >= out.size or covered > new_size * format.max_growth { return false }
   out.truncate(start)

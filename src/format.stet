@@ -32,3 +32,11 @@ pub table Mark | spelling: Str | code: Ascii {
 }
 
 pub const mark_starts = ascii_set(".<>,")
+
+// What every target accepts. C++ and GLSL reserve identifiers with two underscores in a row.
+pub spec fn is_legal(text: [u8]) -> Bool {
+  text.size > 0
+    and text[0] is 'a'..='z' | 'A'..='Z'
+    and (every byte in text { byte is 'a'..='z' | 'A'..='Z' | '0'..='9' | '_' })
+    and (every at in 1..text.size { text[at - 1] != '_' or text[at] != '_' })
+}

@@ -4,23 +4,35 @@
 // shows where it ends, and can stand next to a word's decimal length: a is 0, z is 25 and Ba is 26.
 
 import scan { Scanner }
+import ./format { is_legal }
 
 const radix = 26
 
 // Returns how many letters `write` would add.
 pub fn size(number: Size) -> Size {
-  if number < radix { 1 } else { 1 + size(number / radix) }
+  claim result >= 1
+
+  var count: Size = 1, left = number
+  while left >= radix {
+    left /= radix
+    count += 1
+  }
+
+  count
 }
 
 pub fn write(edit out: Text, number: Size) {
-  write_capitals(edit out, number / radix)
-  out.push(u8('a' + number % radix))
-}
+  claim out.size == old out.size + size(number)
+  claim if is_legal(old out) { is_legal(out) }
+  claim out[out.size - 1] != '_'
 
-fn write_capitals(edit out: Text, number: Size) {
-  if number == 0 { return }
-  write_capitals(edit out, number / radix)
-  out.push(u8('A' + number % radix))
+  for place in reverse 1..size(number) {
+    invariant if is_legal(old out) { is_legal(out) }
+
+    out.push(u8('A' + number / radix.pow(place) % radix))
+  }
+
+  out.push(u8('a' + number % radix))
 }
 
 // Returns none if the numeral is missing, cut short or too large for a Size.

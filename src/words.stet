@@ -5,6 +5,7 @@
 // The length counts the word's own characters.
 
 import scan { Scanner }
+import ./format { is_legal }
 import ./numerals
 
 // What a target allows in an identifier.
@@ -14,9 +15,15 @@ const digits = ascii_set("0123456789")
 
 pub fn write(edit out: Text, word: Str) {
   require not word.is_empty()
+  claim if is_legal(old out) { is_legal(out) }
 
   if is_plain(word) {
+    prove every at in 1..word.size { word[at - 1] != '_' or word[at] != '_' } by {
+      prove not appears_at(word, "__", at - 1)
+    }
+
     out.add_int(word.size)
+    prove out[out.size - 1] != '_'
     out.add(word)
   } else {
     write_escaped(edit out, word)
@@ -34,10 +41,15 @@ fn is_plain(word: Str) -> Bool {
 }
 
 fn write_escaped(edit out: Text, word: Str) {
+  claim if is_legal(old out) { is_legal(out) }
+
   out.push('U')
   out.add_int(word.char_count())
   var is_first = true
   for char in word.chars {
+    invariant if is_legal(old out) { is_legal(out) }
+    invariant out.size > 0 and out[out.size - 1] != '_'
+
     if char is 'a'..='z' | 'A'..='Z' or (char is '0'..='9' and not is_first) {
       out.push_char(char)
     } else {
