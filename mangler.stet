@@ -13,11 +13,13 @@ import ./src/logs
 pub fn mangle(name: Str, reserved: [Text] = []) -> Text {
   claim demangle(result) == name
   claim format.is_legal(result) and not reserved.has(result)
+  claim terminates
 
   codes = encoder.encode(name)
   var ending = Text.of([format.end_code]), identifier = codes + ending
   while reserved.has(identifier) {
     invariant is_ending(ending) and identifier == codes + ending
+    decreases reserved.count(word => word.size >= identifier.size)
 
     ending = Text.of([format.padding_code]) + ending
     identifier = codes + ending
@@ -52,8 +54,17 @@ pub fn demangle_log(log: Str) -> Text {
 
 // Does the same for a log that may not be valid UTF-8.
 pub fn demangle_log_bytes(log: [u8]) -> List<u8> {
+  spec has_no_identifier = every end in 0..log.size + 1 {
+    every first in 0..end { name_of(log[first..end]) is none }
+  }
+
+  claim if has_no_identifier { result == log }
+  claim terminates
+
   var out = List<u8>(), start: Size = 0
   while start < log.size {
+    invariant start <= log.size and if has_no_identifier { out == log[..start] }
+
     end = logs.token_end(log, start)
     token = log[start..end]
     if name_of(token) is some(name) { logs.write_name(edit out, name) } else { out.extend(token) }

@@ -26,6 +26,8 @@ pub fn decode(identifier: Str) -> Text? {
   max_size = identifier.size * format.max_growth
   var input = scan.new(try identifier.strip_prefix(format.prefix)), decoder = Decoder {}
   loop {
+    decreases input.remaining()
+
     code = try input.peek_byte()
     if code == format.padding_code or code == format.end_code { return decoder.name }
 

@@ -32,6 +32,7 @@ pub fn encode(name: Str) -> Text {
   var encoder = Encoder { out: format.prefix, path: Path { start } }, input = scan.new(name)
   while not input.is_at_end() {
     invariant is_legal(encoder.out)
+    decreases input.remaining()
 
     word = input.eat_until_one_of(format.mark_starts)
     if not word.is_empty() { encoder.add_word(word) }
@@ -51,6 +52,7 @@ fn eat_mark(edit input: scan.Scanner) -> Mark? {
 
 fn Encoder.add_word(edit self, word: Str) {
   from word
+  require not word.is_empty()
   claim if is_legal(old @out) { is_legal(@out) }
 
   start = @here()

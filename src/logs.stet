@@ -9,6 +9,7 @@ const color_code_parameters = ascii_set("0123456789;:")
 // underscores, or a terminal's color code, or else one byte.
 pub fn token_end(log: [u8], start: Size) -> Size {
   require start < log.size
+  claim start < result <= log.size
 
   if legal_bytes.has(log[start]) { return log.skip(start, legal_bytes) }
   color_code_end(log, start) else { start + 1 }
