@@ -30,24 +30,28 @@ pub fn encode(name: Str) -> Text {
 
   start = Start { size: format.prefix.size, piece_count: 0 }
   var encoder = Encoder { out: format.prefix, path: Path { start } }, input = scan.new(name)
-  while not input.is_at_end() {
+  while input.peek_byte() is some(byte) {
     invariant is_legal(encoder.out)
     decreases input.remaining()
 
-    word = input.eat_until_one_of(format.mark_starts)
-    if not word.is_empty() { encoder.add_word(word) }
-    if eat_mark(edit input) is some(mark) { encoder.add_mark(mark) }
+    if format.mark_starts.has(byte) {
+      encoder.add_mark(eat_mark(edit input))
+    } else {
+      encoder.add_word(input.eat_until_one_of(format.mark_starts))
+    }
   }
 
   encoder.out
 }
 
-fn eat_mark(edit input: scan.Scanner) -> Mark? {
+fn eat_mark(edit input: scan.Scanner) -> Mark {
+  claim input.remaining() < (old input).remaining()
+
   for mark in Mark.all {
     if input.eat(mark.spelling) { return mark }
   }
 
-  none
+  panic("each of mark_starts is a mark by itself")
 }
 
 fn Encoder.add_word(edit self, word: Str) {
