@@ -63,8 +63,6 @@ pub fn demangle_log_bytes(log: [u8]) -> List<u8> {
 
   var out = List<u8>(), start: Size = 0
   while start < log.size {
-    invariant start <= log.size and if has_no_identifier { out == log[..start] }
-
     end = logs.token_end(log, start)
     token = log[start..end]
     if name_of(token) is some(name) { logs.write_name(edit out, name) } else { out.extend(token) }

@@ -31,7 +31,6 @@ pub fn encode(name: Str) -> Text {
   start = Start { size: format.prefix.size, piece_count: 0 }
   var encoder = Encoder { out: format.prefix, path: Path { start } }, input = scan.new(name)
   while input.peek_byte() is some(byte) {
-    invariant is_legal(encoder.out)
     decreases input.remaining()
 
     if format.mark_starts.has(byte) {

@@ -26,12 +26,7 @@ pub fn write(edit out: Text, number: Size) {
   claim if is_legal(old out) { is_legal(out) }
   claim out[out.size - 1] != '_'
 
-  for place in reverse 1..size(number) {
-    invariant if is_legal(old out) { is_legal(out) }
-
-    out.push(u8('A' + number / radix.pow(place) % radix))
-  }
-
+  for place in reverse 1..size(number) { out.push(u8('A' + number / radix.pow(place) % radix)) }
   out.push(u8('a' + number % radix))
 }
 

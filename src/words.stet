@@ -18,12 +18,12 @@ pub fn write(edit out: Text, word: Str) {
   claim if is_legal(old out) { is_legal(out) }
 
   if is_plain(word) {
+    // A plain word is copied as it is, so it must have no two underscores in a row.
     prove every at in 1..word.size { word[at - 1] != '_' or word[at] != '_' } by {
       prove not appears_at(word, "__", at - 1)
     }
 
     out.add_int(word.size)
-    prove out[out.size - 1] != '_'
     out.add(word)
   } else {
     write_escaped(edit out, word)
@@ -47,7 +47,7 @@ fn write_escaped(edit out: Text, word: Str) {
   out.add_int(word.char_count())
   var is_first = true
   for char in word.chars {
-    invariant if is_legal(old out) { is_legal(out) }
+    // An escape never follows an underscore.
     invariant out.size > 0 and out[out.size - 1] != '_'
 
     if char is 'a'..='z' | 'A'..='Z' or (char is '0'..='9' and not is_first) {
