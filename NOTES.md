@@ -14,3 +14,14 @@
 4. A repeated piece becomes a reference only when that is shorter.
 5. In a log, every complete valid identifier is made readable, and anything else is left alone.
 6. No log, however damaged or hostile, crashes or hangs the program that scans it.
+
+## Other rules
+- Every name is mangled, even one that's already a legal identifier, so that a log can be scanned
+  for them. The empty name and names with unbalanced brackets, such as `operator<`, are accepted.
+- Reserved words are compared exactly, including their case.
+- An identifier with any amount of padding is valid, since some list of reserved words would give it.
+- In a log, an identifier that touches an ASCII letter, digit or underscore is part of a longer
+  word, and is left alone. That includes the `_` that some linkers put in front. Letters of other
+  alphabets and a terminal's color codes may touch it.
+- In a log, a name's control characters and marks that change the text's direction are shown as
+  `\u{a}` and the like, so that a name can't forge a line. `demangle` returns them as they are.
