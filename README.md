@@ -36,7 +36,7 @@ An identifier is `Mg_`, then the codes below, then `E`.
 
 A numeral is in base 26, with a small letter for its last digit and capitals for the rest: `a` is 0 and `Ba` is 26.
 
-A piece is a word, or a name or type argument from its start to the end of a later word or `>`. Each that's spelled out gets the next number when it ends, so `a.B<C>` numbers `a`, `B`, `a.B`, `C` and `a.B<C>` from 0 to 4.
+A piece is a word, or a name or type argument from its start to the end of a later word or `>`. Each that's spelled out gets the next number when it ends, so `a.B<C>` numbers `a`, `B`, `a.B`, `C` and `a.B<C>` from 0 to 4. A comma or a `>` that's outside all brackets ends the name so far, and what follows counts as another. A reference is to the first piece with the same text, and neither it nor the pieces that it replaces get a number.
 
 A name is never more than 100 times as long as its identifier, so a few forged references in a log can't fill memory. Where a reference would break that, the piece is spelled out again.
 
@@ -51,7 +51,7 @@ A name is never more than 100 times as long as its identifier, so a few forged r
 
 **Only tested**
 - That no input causes a panic, including that one.
-- That identifiers follow the format above and use the references that they should, by comparison with a plain version in tests/model.tests.
+- That identifiers follow the format above and use the references that they should, by comparison with a plain version in tests/plain.tests.
 - That `demangle` refuses identifiers that are cut short or damaged.
 - That a log's identifiers are all found and replaced, and that the text around them is kept.
 - The bound of 100 times, and that huge names and hostile logs are handled quickly (test/large.stet).

@@ -59,6 +59,14 @@ test "so does the start of a path, and a type with its arguments" {
   expect mangle("Pair<Of<A,B>, Of<A, B>>") == "Mg_4PairL2OfL1AK1BGCRbL1AC1BGGE"
 }
 
+test "a comma or a > outside brackets starts a new path, and an unclosed bracket ends no piece" {
+  expect mangle("ab.cd,ab.cd") == "Mg_2abD2cdKRcE"
+  expect mangle("ab.cd, ab.cd") == "Mg_2abD2cdCRcE"
+  expect mangle("ab.cd>ab.cd>ef,ef") == "Mg_2abD2cdGRcG2efKRdE"
+  expect mangle("ab<cd<ab<cd") == "Mg_2abL2cdLRaLRbE"
+  expect mangle("<>,<>,.a,.a") == "Mg_LGKLGKD1aKRdE"
+}
+
 test "a reference that would be just as long isn't used" {
   expect mangle("T<T>") == "Mg_1TL1TGE"
   expect mangle("Tt<Tt>") == "Mg_2TtLRaGE"

@@ -1,7 +1,8 @@
-// Compares the package with a slow, plain version of its format, which shares none of its code.
+// Compares the package with the plain version of its format in plain.tests.
 
 import mangler { demangle, demangle_log, mangle }
 import random
+import ./plain
 
 // Few words, so that they repeat. Their spellings are on both sides of a reference's length.
 table Word | source: Str | spelling: Str {
@@ -22,38 +23,6 @@ fn source(name: Name) -> Text {
   }
 }
 
-fn reference(number: Int) -> Text {
-  digits = number.to_radix(26, 1).bytes.map(digit => digit.to_digit(26) else panic("it's a digit"))
-  var text = "R"
-  for at, digit in digits {
-    text.push(u8(Int(digit) + if at == digits.size - 1 { 'a' } else { 'A' }))
-  }
-
-  text
-}
-
-// `pieces` has the text of each piece that has been spelled out, in order.
-fn spell(name: Name, edit pieces: List<Text>) -> Text {
-  count_before = pieces.size
-  earlier = pieces.find(source(name))
-  spelling: Text = match name {
-    :word(word) => word.spelling
-    :member(owner, word) => spell(owner, edit pieces) + "D" + spell(:word(word), edit pieces)
-    :applied(base, arguments) => {
-      start = spell(base, edit pieces)
-      "{start}L{arguments.map(each => spell(each, edit pieces)).join("C")}G"
-    }
-  }
-
-  if earlier is some(number) and reference(number).size < spelling.size {
-    pieces.truncate(count_before)
-    return reference(number)
-  }
-
-  pieces.push(source(name))
-  spelling
-}
-
 // The size of the name's codes if it had no references at all.
 fn full_size(name: Name) -> Int {
   match name {
@@ -65,12 +34,15 @@ fn full_size(name: Name) -> Int {
   }
 }
 
+fn expect_plain_identifier(name: Str) {
+  identifier = mangle(name)
+  expect identifier == plain.identifier(name)
+  expect demangle(identifier) == name
+}
+
 fn expect_agreement(name: Name) {
-  var pieces = List<Text>()
-  identifier = mangle(source(name))
-  expect identifier == "Mg_{spell(name, edit pieces)}E"
-  expect identifier.size <= "Mg_E".size + full_size(name)
-  expect demangle(identifier) == source(name)
+  expect_plain_identifier(source(name))
+  expect mangle(source(name)).size <= "Mg_E".size + full_size(name)
 }
 
 test "mangle agrees with the plain version" (name: Name) { expect_agreement(name) }
@@ -113,7 +85,32 @@ test "any mix of words and marks gets a legal identifier that decodes to it" (to
   identifier = mangle(name)
   expect identifier[0].is_letter() and not identifier.contains("__")
   expect identifier.bytes.all(byte => byte.is_letter() or byte.is_digit() or byte == '_')
-  expect demangle(identifier) == name
+  expect_plain_identifier(name)
+}
+
+test "they agree on any text" (name: Text) { expect_plain_identifier("{name}<{name},{name}") }
+
+test "they agree on every short name, however its commas and brackets fall" {
+  tokens = ["ab", ".", "<", ">", ",", ", "]
+  var names: List<Text> = [""]
+  for _ in 0..5 {
+    names = names.flat_map(name => tokens.map(token => name + token))
+    for name in names {
+      // The copies repeat its pieces, both outside brackets and inside them.
+      expect_plain_identifier("{name},{name}<{name}, {name}>{name}")
+    }
+  }
+}
+
+test "they agree on long runs of words and marks" {
+  var rng = random.new(2)
+  for _ in 0..300 {
+    phrases = List.filled_by(4, _ => {
+      List.filled_by(1 + rng.below(8), _ => Token.all[rng.below(Token.all.size)].source).join("")
+    })
+
+    expect_plain_identifier(List.filled_by(40, _ => phrases[rng.below(phrases.size)]).join(""))
+  }
 }
 
 test "a damaged identifier is refused, unless it's now another name's" {
