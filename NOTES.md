@@ -14,6 +14,9 @@
 4. A repeated piece becomes a reference only when that is shorter.
 5. In a log, every complete valid identifier is made readable, and anything else is left alone.
 6. No log, however damaged or hostile, crashes or hangs the program that scans it.
+7. A name is never more than 100 times as long as its identifier.
+8. The format in README.md is exact, and `demangle` accepts no other spelling. So any change to the
+   identifier that a name gets would stop those already in use from decoding.
 
 ## Other rules
 - Every name is mangled, even one that's already a legal identifier, so that a log can be scanned

@@ -38,7 +38,7 @@ A numeral is in base 26, with a small letter for its last digit and capitals for
 
 A piece is a word, or a name or type argument from its start to the end of a later word or `>`. Each that's spelled out gets the next number when it ends, so `a.B<C>` numbers `a`, `B`, `a.B`, `C` and `a.B<C>` from 0 to 4. A comma or a `>` that's outside all brackets ends the name so far, and what follows counts as another. A reference is to the first piece with the same text, and neither it nor the pieces that it replaces get a number.
 
-A name is never more than 100 times as long as its identifier, so a few forged references in a log can't fill memory. Where a reference would break that, the piece is spelled out again.
+A name is never more than 100 times as long as its identifier, so a few forged references in a log can't fill memory. To keep it so, a reference is used only if the name up to the end of the piece has at most 100 times as many UTF-8 bytes as the identifier up to the end of the reference, counting `Mg_`. Otherwise the piece is spelled out again, with any references inside it, and gets a new number.
 
 ## How sure it is
 **Proved**

@@ -57,7 +57,7 @@ fn Writer.end_piece(edit self, start: Start) {
   piece = copy @name[start.at..@at]
   if @pieces.find(piece) is some(number) {
     shortened = "{@out[..start.out_size]}R{numeral(number)}"
-    if shortened.size < @out.size {
+    if shortened.size < @out.size and @at <= 100 * shortened.size {
       @out = shortened
       @pieces.truncate(start.piece_count)
       return
