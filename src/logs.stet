@@ -1,5 +1,6 @@
 // Finds where an identifier could be in a log, and writes a name in its place.
 
+import ./format
 import ./words { legal_bytes }
 
 const color_code_start = "\u{1b}["
@@ -22,7 +23,10 @@ fn color_code_end(log: [u8], start: Size) -> Size? {
 
   if not log[start..].starts_with(color_code_start) { return none }
   last = log.skip(start + color_code_start.size, color_code_parameters)
-  if (try log.get(last)).is_letter() { last + 1 } else { none }
+  if not (try log.get(last)).is_letter() { return none }
+
+  // A code that was cut short mustn't take the first letter of an identifier that follows it.
+  if log[last..].starts_with(format.prefix) { none } else { last + 1 }
 }
 
 // Anyone who can get text into a log can make up an identifier. So a character that could forge a

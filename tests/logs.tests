@@ -45,6 +45,15 @@ test "a color code that's cut short is left alone" {
   expect demangle_log("{broken} Mg_1aE {broken}") == "{broken} a {broken}"
 }
 
+test "a color code that's cut short doesn't take an identifier's first letter as its last" {
+  broken = each("\u{1b}[", "\u{1b}[31;")
+  expect demangle_log("{broken}Mg_1aE") == "{broken}a"
+  expect demangle_log("{broken}MMg_1aE") == "{broken}Ma"
+
+  // The digit makes this part of a longer word.
+  expect demangle_log("\u{1b}[31Mg_1aE") == "\u{1b}[31Mg_1aE"
+}
+
 test "a name that looks like an identifier is decoded just once" {
   expect demangle_log(mangle("Mg_1aE")) == "Mg_1aE"
 }
