@@ -4,6 +4,8 @@
 // isn't an ASCII letter or digit becomes an underscore and its code point: `U4caf_Iz` for `café`.
 // The length counts the word's own characters.
 
+part proofs/words
+
 import scan { Scanner }
 import ./format { is_legal }
 import ./numerals
@@ -13,8 +15,25 @@ pub const legal_bytes = ascii_set_where(byte => byte.is_letter() or byte.is_digi
 
 const digits = ascii_set("0123456789")
 
+pub spec fn spelling(word: Str) -> [u8] {
+  if word.size > 0 and is_plain(word) { return decimal(word.size) + word.bytes }
+  chars = word.chars.remaining()
+  ['U'] + decimal(chars.size) + spelled(chars, true, true)
+}
+
+spec fn spelled(chars: [Char], has_escapes: Bool, is_first: Bool) -> [u8] {
+  char = chars.first() else return []
+  char_spelling(char, has_escapes, is_first) + spelled(chars[1..], has_escapes, false)
+}
+
+spec fn char_spelling(char: Char, has_escapes: Bool, is_first: Bool) -> [u8] {
+  is_kept = not has_escapes or char is 'a'..='z' | 'A'..='Z' or (char is '0'..='9' and not is_first)
+  if is_kept { "{char}" } else { ['_'] + numerals.spelling(Int(char)) }
+}
+
 pub fn write(edit out: Text, word: Str) {
   require not word.is_empty()
+  claim out == old out + spelling(word)
   claim if is_legal(old out) { is_legal(out) }
 
   if is_plain(word) {
@@ -41,6 +60,8 @@ fn is_plain(word: Str) -> Bool {
 }
 
 fn write_escaped(edit out: Text, word: Str) {
+  spec chars = word.chars.remaining()
+  claim out == old out + ['U'] + decimal(chars.size) + spelled(chars, true, true)
   claim if is_legal(old out) { is_legal(out) }
 
   out.push('U')
@@ -49,6 +70,8 @@ fn write_escaped(edit out: Text, word: Str) {
   for char in word.chars {
     // An escape never follows an underscore.
     invariant out.size > 0 and out[out.size - 1] != '_'
+    invariant out + spelled(_rest.chars.remaining(), true, is_first)
+      == old out + ['U'] + decimal(chars.size) + spelled(chars, true, true)
 
     if char is 'a'..='z' | 'A'..='Z' or (char is '0'..='9' and not is_first) {
       out.push_char(char)
@@ -63,17 +86,79 @@ fn write_escaped(edit out: Text, word: Str) {
 
 // Returns none if the input doesn't start with a whole word.
 pub fn read(edit input: Scanner) -> Text? {
-  has_escapes = input.eat("U")
-  length = try input.eat_while(digits).to_int()
-  var word = ""
-  for _ in 0..length {
-    char = try input.next()
-    word.push_char(if has_escapes and char == '_' { try read_code_point(edit input) } else { char })
+  claim every word: Text {
+    if word.size > 0 and (old input.rest).starts_with(spelling(word)) {
+      result == word and old input.rest == spelling(word) + input.rest
+    }
   }
 
-  word
+  has_escapes = input.eat("U")
+  length = input.eat_while(digits)
+  prove every word: Text {
+    if word.size > 0 and (old input.rest).starts_with(spelling(word)) {
+      chars = word.chars.remaining()
+      body = spelled(chars, has_escapes, true)
+      parsed_int(length) == chars.size
+        and input.rest == body + (old input.rest)[spelling(word).size..]
+        and joined(chars) == word.bytes
+    }
+  } by {
+    has_length(word, old input.rest)
+    joins_back(word)
+    int_reads_back(word.char_count(), 0)
+  }
+
+  read_chars(edit input, try length.to_int(), has_escapes)
 }
 
-fn read_code_point(edit input: Scanner) -> Char? {
+fn read_chars(edit input: Scanner, length: Int, has_escapes: Bool) -> Text? {
+  claim every word: Text {
+    chars = word.chars.remaining()
+    body = spelled(chars, has_escapes, true)
+    if length == chars.size and (old input.rest).starts_with(body) {
+      result is some(text) and text == joined(chars) and old input.rest == body + input.rest
+    }
+  }
+
+  var text = ""
+  for i in 0..length {
+    invariant every word: Text {
+      chars = word.chars.remaining()
+      body = spelled(chars, has_escapes, true)
+      if length == chars.size and (old input.rest).starts_with(body) {
+        text == joined(chars[..i])
+          and input.rest == spelled(chars[i..], has_escapes, i == 0) + (old input.rest)[body.size..]
+      }
+    }
+
+    prove every word: Text {
+      chars = word.chars.remaining()
+      if length == chars.size and (old input.rest).starts_with(spelled(chars, has_escapes, true)) {
+        input.rest.starts_with(char_spelling(chars[i], has_escapes, i == 0))
+          and spelled(chars[i..], has_escapes, i == 0)
+            == char_spelling(chars[i], has_escapes, i == 0)
+              + spelled(chars[i + 1..], has_escapes, false)
+          and joined(chars[..i + 1]) == joined(chars[..i]) + "{chars[i]}"
+      }
+    }
+
+    text.push_char(try read_char(edit input, has_escapes))
+  }
+
+  text
+}
+
+fn read_char(edit input: Scanner, has_escapes: Bool) -> Char? {
+  claim every char: Char {
+    every is_first: Bool {
+      written = char_spelling(char, has_escapes, is_first)
+      if (old input.rest).starts_with(written) {
+        result == char and old input.rest == written + input.rest
+      }
+    }
+  }
+
+  char = try input.next()
+  if not has_escapes or char != '_' { return char }
   Char.of(try u32.of(try numerals.read(edit input)))
 }

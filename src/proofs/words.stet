@@ -1,0 +1,47 @@
+part of words
+
+spec fn joined(chars: [Char]) -> [u8] { chars.flat_map(char => "{char}".bytes) }
+
+proof fn joins_back(word: Str) {
+  claim joined(word.chars.remaining()) == word.bytes
+  decreases word.size
+
+  if word.size > 0 {
+    char = word.chars.remaining()[0]
+    utf8_rest(word)
+    prove word.starts_with("{char}")
+    rest: Str = word["{char}".size..]
+    prove word.chars.remaining() == [char] + rest.chars.remaining()
+    joins_back(rest)
+  }
+}
+
+proof fn plain_is_joined(chars: [Char], is_first: Bool) {
+  claim spelled(chars, false, is_first) == joined(chars)
+}
+
+proof fn ascii_counts(word: [u8]) {
+  require every byte in word { byte < 128 }
+  claim word.char_count() == word.size
+}
+
+// A word's length can be read, since no digit follows it.
+proof fn has_length(word: Str, text: [u8]) {
+  require word.size > 0, text.starts_with(spelling(word))
+
+  spec has_escapes = not is_plain(word)
+  spec start = Int(has_escapes)
+  spec length = decimal(word.char_count())
+  spec body = spelled(word.chars.remaining(), has_escapes, true)
+  claim spelling(word) == (if has_escapes { "U" } else { "" }) + length + body
+  claim text.starts_with("U") == has_escapes
+  claim text[start..].skip(0, digits) == length.size
+
+  joins_back(word)
+  plain_is_joined(word.chars.remaining(), true)
+  if not has_escapes { ascii_counts(word) }
+  number_reads_back(word.char_count(), 0)
+  prove body.size > 0 and body[0] is not '0'..='9'
+  prove text[start..].starts_with(length + body)
+  number_reads_back_at(text[start..], 0, word.char_count())
+}
