@@ -1,6 +1,9 @@
 // Turns an identifier into a name.
 
-import scan
+part proofs/decoder
+
+import scan { Scanner }
+import ./codes { Code, Meaning, Script, meaning }
 import ./format { Mark }
 import ./numerals
 import ./words
@@ -23,46 +26,103 @@ type Decoder {
 // could each make a hundred new pieces from one reference: a word with marks hidden in it, and a
 // reference to several words in the middle of a path.
 pub fn decode(identifier: Str) -> Text? {
+  claim every script: Script {
+    if codes.is_written_in(script.codes, identifier) {
+      result is some(name) and name == meaning(script.codes).name
+    }
+  }
+
+  claim never panics
+
   max_size = identifier.size * format.max_growth
   var input = scan.new(try identifier.strip_prefix(format.prefix)), decoder = Decoder {}
+  spec var count = 0
   loop {
+    invariant decoder.is_in_bounds()
+    invariant every script: Script {
+      if codes.is_written_in(script.codes, identifier) {
+        has_read(script.codes, count, identifier, input.rest, decoder.meaning())
+      }
+    }
+
     decreases input.remaining()
+
+    prove every script: Script {
+      if codes.is_written_in(script.codes, identifier) {
+        can_go_on(script.codes, count, identifier, input.rest, decoder.meaning())
+      }
+    } by {
+      goes_on(script.codes, count, identifier, input.rest, decoder.meaning())
+    }
 
     code = try input.peek_byte()
     if code == format.padding_code or code == format.end_code { return decoder.name }
-
-    if code == format.reference_code {
-      _ = input.next()
-      piece = try decoder.pieces.get(try numerals.read(edit input))
-      if decoder.name.size + piece.end - piece.start > max_size { return none }
-      if not piece.is_word and decoder.name.size != decoder.path_start { return none }
-      decoder.repeat(piece)
-    } else if Mark.all.first_where(each => each.code == code) is some(mark) {
-      _ = input.next()
-      decoder.add_mark(mark)
-    } else {
-      word = try words.read(edit input)
-      if word.bytes.find_in(format.mark_starts) is not none { return none }
-      decoder.add_word(word)
-    }
+    if not decoder.read_code(edit input, max_size) { return none }
+    spec count += 1
   }
 }
 
+// Returns false if the next code can't be followed, or would take the name past `max_size`.
+fn Decoder.read_code(edit self, edit input: Scanner, max_size: Int) -> Bool {
+  proved require @is_in_bounds()
+  claim @is_in_bounds()
+  claim if result { input.remaining() < (old input).remaining() }
+  claim every code: Code {
+    next = (old self).meaning().followed_by(code)
+    if (old input.rest).starts_with(codes.spelling(code))
+        and next.is_valid
+        and next.name.size <= max_size {
+      result and @meaning() == next and old input.rest == codes.spelling(code) + input.rest
+    }
+  }
+
+  code = input.peek_byte() else return false
+  if code == format.reference_code {
+    _ = input.next()
+    number = numerals.read(edit input) else return false
+    piece = @pieces.get(number) else return false
+    if @name.size + piece.end - piece.start > max_size { return false }
+    if not piece.is_word and @name.size != @path_start { return false }
+    @repeat(piece)
+  } else if Mark.all.first_where(each => each.code == code) is some(mark) {
+    _ = input.next()
+    @add_mark(mark)
+  } else {
+    word = words.read(edit input) else return false
+    if word.bytes.find_in(format.mark_starts) is not none { return false }
+    @add_word(word)
+  }
+
+  true
+}
+
 fn Decoder.add_word(edit self, word: Str) {
+  proved require @is_in_bounds()
+  claim @is_in_bounds()
+  claim @meaning() == (old self).meaning().with_word(word)
+
   start = @name.size
-  @name.add(word)
+  @add(word)
   @end_piece(start, is_word: true)
   if start != @path_start { @end_piece(@path_start) }
 }
 
 fn Decoder.repeat(edit self, piece: Piece) {
+  proved require @is_in_bounds() and @pieces.has(piece)
+  claim @is_in_bounds()
+  claim @meaning() == (old self).meaning().with_text((old @name)[piece.start..piece.end])
+
   start = @name.size
-  @name.add(copy @name[piece.start..piece.end])
+  @add(copy @name[piece.start..piece.end])
   if start != @path_start { @end_piece(@path_start) }
 }
 
 fn Decoder.add_mark(edit self, mark: Mark) {
-  @name.add(mark.spelling)
+  proved require @is_in_bounds()
+  claim @is_in_bounds()
+  claim @meaning() == (old self).meaning().with_mark(mark)
+
+  @add(mark.spelling)
   match mark {
     :dot => {}
     :open => @enclosing.push(replace(edit @path_start, @name.size))
@@ -74,6 +134,14 @@ fn Decoder.add_mark(edit self, mark: Mark) {
       @path_start = @name.size
     }
   }
+}
+
+fn Decoder.add(edit self, text: Str) {
+  proved require @is_in_bounds()
+  claim @is_in_bounds() and @name.bytes.is_boundary(old @name.size)
+  claim @meaning() == Meaning { ..(old self).meaning(), name: (old @name).bytes + text.bytes }
+
+  @name.add(text)
 }
 
 fn Decoder.end_piece(edit self, start: Size, is_word: Bool = false) {

@@ -16,6 +16,8 @@ pub const legal_bytes = ascii_set_where(byte => byte.is_letter() or byte.is_digi
 const digits = ascii_set("0123456789")
 
 pub spec fn spelling(word: Str) -> [u8] {
+  claim result.size > 0 and result[0] is 'U' | '0'..='9' by { number_reads_back(word.size, 0) }
+
   if word.size > 0 and is_plain(word) { return decimal(word.size) + word.bytes }
   chars = word.chars.remaining()
   ['U'] + decimal(chars.size) + spelled(chars, true, true)
@@ -86,6 +88,7 @@ fn write_escaped(edit out: Text, word: Str) {
 
 // Returns none if the input doesn't start with a whole word.
 pub fn read(edit input: Scanner) -> Text? {
+  claim if result is not none { input.remaining() < (old input).remaining() }
   claim every word: Text {
     if word.size > 0 and (old input.rest).starts_with(spelling(word)) {
       result == word and old input.rest == spelling(word) + input.rest
@@ -112,6 +115,7 @@ pub fn read(edit input: Scanner) -> Text? {
 }
 
 fn read_chars(edit input: Scanner, length: Int, has_escapes: Bool) -> Text? {
+  claim input.remaining() <= (old input).remaining()
   claim every word: Text {
     chars = word.chars.remaining()
     body = spelled(chars, has_escapes, true)
@@ -149,6 +153,7 @@ fn read_chars(edit input: Scanner, length: Int, has_escapes: Bool) -> Text? {
 }
 
 fn read_char(edit input: Scanner, has_escapes: Bool) -> Char? {
+  claim input.remaining() <= (old input).remaining()
   claim every char: Char {
     every is_first: Bool {
       written = char_spelling(char, has_escapes, is_first)

@@ -1,0 +1,102 @@
+// What an identifier's codes mean, for the proofs. None of this is built.
+//
+// The decoder is proved to give any valid codes this meaning, and the encoder to write valid codes
+// that mean the name. The round trip follows from those two.
+
+import ./format { Mark }
+import ./numerals
+import ./words
+
+pub type Code = word(Text) | mark(Mark) | reference(Size)
+
+pub spec fn spelling(code: Code) -> [u8] {
+  claim result.size > 0 and result[0] != format.padding_code and result[0] != format.end_code
+
+  match code {
+    :word(word) => words.spelling(word)
+    :mark(mark) => [mark.code]
+    :reference(number) => [format.reference_code] + numerals.spelling(number)
+  }
+}
+
+pub spec fn spelled(codes: [Code]) -> [u8] { codes.flat_map(spelling) }
+
+pub spec data Piece { text: List<u8>, is_word: Bool }
+
+// What's known after some codes have been read.
+pub spec data Meaning {
+  is_valid: Bool,
+  name: List<u8>,
+  pieces: List<Piece>,
+  path_start: Int,
+  enclosing: List<Int>,  // The starts of the paths whose brackets are open, outermost first.
+}
+
+pub spec fn meaning(codes: [Code]) -> Meaning {
+  code = codes.last()
+    else return Meaning { is_valid: true, name: [], pieces: [], path_start: 0, enclosing: [] }
+  meaning(codes[..codes.size - 1]).followed_by(code)
+}
+
+pub spec fn Meaning.followed_by(self, code: Code) -> Meaning {
+  match code {
+    :word(word) => Meaning { ..@with_word(word), is_valid: @is_valid and is_word(word) }
+    :mark(mark) => @with_mark(mark)
+    :reference(number) => {
+      piece = @pieces.get(number) else return Meaning { ..self, is_valid: false }
+      is_valid = @is_valid and (piece.is_word or @name.size == @path_start)
+      Meaning { ..@with_text(piece.text), is_valid }
+    }
+  }
+}
+
+pub spec fn is_word(text: [u8]) -> Bool {
+  text.size > 0 and every byte in text { not format.mark_starts.has(byte) }
+}
+
+pub spec fn Meaning.with_word(self, word: [u8]) -> Meaning {
+  Meaning { ..self, pieces: @pieces + [Piece { text: word, is_word: true }] }.with_text(word)
+}
+
+// Unless the text starts its path, the path so far becomes a piece.
+pub spec fn Meaning.with_text(self, text: [u8]) -> Meaning {
+  longer = Meaning { ..self, name: @name + text }
+  if @name.size == @path_start { longer } else { longer.with_path_piece() }
+}
+
+pub spec fn Meaning.with_mark(self, mark: Mark) -> Meaning {
+  name = @name + mark.spelling.bytes
+  new_path = Meaning { ..self, name, path_start: name.size }
+  match mark {
+    :dot => Meaning { ..self, name }
+    :open => Meaning { ..new_path, enclosing: @enclosing + [@path_start] }
+    :comma | :spaced_comma => new_path
+    :close => {
+      path_start = @enclosing.last() else return new_path
+      enclosing = @enclosing[..@enclosing.size - 1]
+      Meaning { ..self, name, path_start, enclosing }.with_path_piece()
+    }
+  }
+}
+
+spec fn Meaning.with_path_piece(self) -> Meaning {
+  text = part(@name, @path_start, @name.size)
+  Meaning { ..self, pieces: @pieces + [Piece { text, is_word: false }] }
+}
+
+pub spec fn part(name: [u8], start: Int, end: Int) -> [u8] {
+  if 0 <= start <= end <= name.size { name[start..end] } else { [] }
+}
+
+// Any number of codes. A claim's `every` over a plain List covers only those that code could hold.
+pub spec data Script { codes: List<Code> }
+
+// Whether these are an identifier's codes, and a decoder has to accept them.
+pub spec fn is_written_in(codes: [Code], identifier: [u8]) -> Bool {
+  start = format.prefix.bytes + spelled(codes)
+  identifier.starts_with(start)
+    and (identifier.get(start.size) is some(next)
+      and (next == format.padding_code or next == format.end_code))
+    and meaning(codes).is_valid
+    and meaning(codes).name.size <= identifier.size * format.max_growth
+}
