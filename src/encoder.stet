@@ -4,7 +4,7 @@
 // swapped for a reference if that's shorter. So what's compared is the real length of each.
 
 import scan
-import ./catalog { Catalog, Id }
+import ./catalog { Catalog, Id, Joined }
 import ./format { Mark, is_legal }
 import ./numerals
 import ./words
@@ -61,12 +61,13 @@ fn Encoder.add_word(edit self, word: Str) {
   start = @here()
   words.write(edit @out, word)
   @covered += word.size
-  word_text = @catalog.word(word)
-  @end_piece(start, word_text)
-
-  starts_path = @path.text is none
-  path_text = @extend_path(word_text)
-  if not starts_path { @end_piece(@path.start, path_text) }
+  text = @catalog.id_of(:word(word), @piece_count)
+  @end_piece(start, text)
+  if @path.text is none {
+    @path.text = text
+  } else {
+    @end_piece(@path.start, @extend_path(text, none))
+  }
 }
 
 fn Encoder.add_mark(edit self, mark: Mark) {
@@ -75,9 +76,9 @@ fn Encoder.add_mark(edit self, mark: Mark) {
   @out.push(mark.code)
   @covered += mark.spelling.size
   match mark {
-    :dot => _ = @extend_path(@catalog.mark(mark))
+    :dot => _ = @extend_path(none, mark)
     :open => {
-      _ = @extend_path(@catalog.mark(mark))
+      _ = @extend_path(none, mark)
       @enclosing.push(@path)
       @start_path()
     }
@@ -98,13 +99,13 @@ fn Encoder.add_mark(edit self, mark: Mark) {
 fn Encoder.end_argument(edit self, mark: Mark) -> Id? {
   outer = try @enclosing.pop()
   argument = replace(edit @path, outer)
-  @extend_path(@catalog.join(argument.text, @catalog.mark(mark)))
+  @extend_path(argument.text, mark)
 }
 
 fn Encoder.start_path(edit self) { @path = Path { start: @here() } }
 
-fn Encoder.extend_path(edit self, addition: Id) -> Id {
-  text = @catalog.join(@path.text, addition)
+fn Encoder.extend_path(edit self, part: Id?, mark: Mark?) -> Id {
+  text = @catalog.id_of(:joined(Joined { path: @path.text, part, mark }), @piece_count)
   @path.text = text
   text
 }
@@ -113,8 +114,8 @@ fn Encoder.here(self) -> Start { Start { size: @out.size, piece_count: @piece_co
 
 // Numbers the piece that was just spelled out, or else swaps it for a reference.
 fn Encoder.end_piece(edit self, start: Start, text: Id) {
-  earlier = @catalog.earlier_piece(text, @piece_count)
-  if earlier is some(number) and try_reference(edit @out, start.size, number, @covered) {
+  number = @catalog.first_number(text)
+  if number < @piece_count and try_reference(edit @out, start.size, number, @covered) {
     // The pieces inside it give up their numbers. They're repeats too, so nothing refers to them.
     @piece_count = start.piece_count
   } else {
