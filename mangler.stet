@@ -3,6 +3,7 @@
 
 pub module
 
+import ./src/codes { Script, is_written_in }
 import ./src/decoder
 import ./src/encoder
 import ./src/format
@@ -12,20 +13,28 @@ import ./src/logs
 // The identifier is never one of `reserved`, which are compared exactly.
 pub fn mangle(name: Str, reserved: [Text] = []) -> Text {
   claim demangle(result) == name
+  claim decoder.decode(result) returns _ and decoder.decode(result) == name
   claim format.is_legal(result) and not reserved.has(result)
+  claim name.size <= 100 * result.size
+  claim never panics
   claim terminates
 
-  codes = encoder.encode(name)
-  var ending = Text.of([format.end_code]), identifier = codes + ending
+  start = encoder.encode(name)
+  var ending = Text.of([format.end_code]), identifier = start + ending
   while reserved.has(identifier) {
-    invariant is_ending(ending) and identifier == codes + ending
+    invariant is_ending(ending) and identifier == start + ending
     decreases reserved.count(word => word.size >= identifier.size)
 
     ending = Text.of([format.padding_code]) + ending
-    identifier = codes + ending
+    identifier = start + ending
   }
 
-  // Two names with one identifier would be linked as one, so a bug has to stop here.
+  prove every script: Script {
+    if script.stands_for(start, name) { is_written_in(script.codes, identifier) }
+  }
+
+  // This is proved never to panic. It stays as a last check on the build itself, since two names
+  // with one identifier would be linked as one.
   if decoder.decode(identifier) != name { panic("an identifier decodes to its name") }
   identifier
 }

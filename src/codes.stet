@@ -19,7 +19,12 @@ pub spec fn spelling(code: Code) -> [u8] {
   }
 }
 
-pub spec fn spelled(codes: [Code]) -> [u8] { codes.flat_map(spelling) }
+pub spec fn spelled(codes: [Code]) -> [u8] {
+  claim result.size >= codes.size
+
+  code = codes.last() else return []
+  spelled(codes[..codes.size - 1]) + spelling(code)
+}
 
 pub spec data Piece { text: List<u8>, is_word: Bool }
 
@@ -33,6 +38,8 @@ pub spec data Meaning {
 }
 
 pub spec fn meaning(codes: [Code]) -> Meaning {
+  claim result.pieces.size <= 2 * codes.size
+
   code = codes.last()
     else return Meaning { is_valid: true, name: [], pieces: [], path_start: 0, enclosing: [] }
   meaning(codes[..codes.size - 1]).followed_by(code)
@@ -99,4 +106,16 @@ pub spec fn is_written_in(codes: [Code], identifier: [u8]) -> Bool {
       and (next == format.padding_code or next == format.end_code))
     and meaning(codes).is_valid
     and meaning(codes).name.size <= identifier.size * format.max_growth
+}
+
+// Whether this is the start of an identifier for the name, with only its ending left to add.
+pub spec fn stands_for(start: [u8], name: [u8]) -> Bool {
+  any script: Script { script.stands_for(start, name) }
+}
+
+pub spec fn Script.stands_for(self, start: [u8], name: [u8]) -> Bool {
+  start == format.prefix.bytes + spelled(@codes)
+    and meaning(@codes).is_valid
+    and meaning(@codes).name == name
+    and name.size <= start.size * format.max_growth
 }

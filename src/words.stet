@@ -17,6 +17,7 @@ const digits = ascii_set("0123456789")
 
 pub spec fn spelling(word: Str) -> [u8] {
   claim result.size > 0 and result[0] is 'U' | '0'..='9' by { number_reads_back(word.size, 0) }
+  claim word.size <= 4 * result.size by { char_count_is_close(word) }
 
   if word.size > 0 and is_plain(word) { return decimal(word.size) + word.bytes }
   chars = word.chars.remaining()
@@ -24,6 +25,8 @@ pub spec fn spelling(word: Str) -> [u8] {
 }
 
 spec fn spelled(chars: [Char], has_escapes: Bool, is_first: Bool) -> [u8] {
+  claim result.size >= chars.size
+
   char = chars.first() else return []
   char_spelling(char, has_escapes, is_first) + spelled(chars[1..], has_escapes, false)
 }

@@ -55,7 +55,7 @@ proof fn goes_on(all: [Code], count: Int, identifier: [u8], rest: [u8], so_far: 
     starts_are_valid(all, count + 1)
     prove codes.spelled(all[..count + 1])
       == codes.spelled(all[..count]) + codes.spelling(all[count])
-    prove codes.spelled(all) == codes.spelled(all[..count + 1]) + codes.spelled(all[count + 1..])
+    spelling_splits(all, count + 1)
   }
 }
 
@@ -64,4 +64,11 @@ proof fn starts_are_valid(all: [Code], count: Int) {
   claim meaning(all[..count]).is_valid and meaning(all[..count]).name.size <= meaning(all).name.size
 
   if count < all.size { starts_are_valid(all[..all.size - 1], count) }
+}
+
+proof fn spelling_splits(all: [Code], count: Int) {
+  require 0 <= count <= all.size
+  claim codes.spelled(all) == codes.spelled(all[..count]) + codes.spelled(all[count..])
+
+  if count < all.size { spelling_splits(all[..all.size - 1], count) }
 }

@@ -45,3 +45,5 @@ proof fn has_length(word: Str, text: [u8]) {
   prove text[start..].starts_with(length + body)
   number_reads_back_at(text[start..], 0, word.char_count())
 }
+
+proof fn char_count_is_close(word: Str) { claim word.size <= 4 * word.char_count() }
