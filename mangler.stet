@@ -19,10 +19,20 @@ pub fn mangle(name: Str, reserved: [Text] = []) -> Text {
   claim never panics
   claim terminates
 
+  // It has no more padding than it needs.
+  claim is_padded(result, encoder.encode(name))
+  claim every size in encoder.encode(name).size..result.size - 1 {
+    is_reserved(result.bytes[..size] + [format.end_code], reserved)
+  }
+
   start = encoder.encode(name)
   var ending = Text.of([format.end_code]), identifier = start + ending
   while reserved.has(identifier) {
     invariant is_ending(ending) and identifier == start + ending
+    invariant every size in start.size..identifier.size - 1 {
+      is_reserved(identifier.bytes[..size] + [format.end_code], reserved)
+    }
+
     decreases reserved.count(word => word.size >= identifier.size)
 
     ending = Text.of([format.padding_code]) + ending
@@ -42,11 +52,30 @@ pub fn mangle(name: Str, reserved: [Text] = []) -> Text {
 // Returns the name that an identifier stands for, or none if `mangle` would never have written it.
 // It doesn't need the reserved words that the identifier was made with.
 pub fn demangle(identifier: Str) -> Text? {
+  claim if result is some(name) {
+    is_padded(identifier, encoder.encode(name)) and format.is_legal(identifier)
+  }
+
+  claim if result is some(name) { name.size <= 100 * identifier.size }
+  claim never panics
+  claim terminates
+
   name = try decoder.decode(identifier)
 
   // This refuses every other spelling of the name, such as a length of 02 or a needless escape.
   ending = try identifier.strip_prefix(encoder.encode(name))
   if is_ending(ending) { name } else { none }
+}
+
+spec fn is_padded(identifier: [u8], start: [u8]) -> Bool {
+  identifier
+    == start
+      + repeated_byte(format.padding_code, identifier.size - start.size - 1)
+      + [format.end_code]
+}
+
+spec fn is_reserved(text: [u8], reserved: [Text]) -> Bool {
+  any word in reserved { word.bytes == text }
 }
 
 fn is_ending(text: [u8]) -> Bool {
