@@ -3,11 +3,13 @@
 
 pub module
 
+part src/proofs/mangler
+
 import ./src/codes { Script, is_written_in }
 import ./src/decoder
 import ./src/encoder
 import ./src/format
-import ./src/logs
+import ./src/logs { can_start_identifier, word_end }
 
 // Returns the identifier for a name. Any text is a name, and it's kept exactly, spaces included.
 // The identifier is never one of `reserved`, which are compared exactly.
@@ -56,6 +58,7 @@ pub fn demangle(identifier: Str) -> Text? {
     is_padded(identifier, encoder.encode(name)) and format.is_legal(identifier)
   }
 
+  claim if result is not none { identifier.starts_with(format.prefix) }
   claim if result is some(name) { name.size <= 100 * identifier.size }
   claim never panics
   claim terminates
@@ -87,22 +90,35 @@ fn is_ending(text: [u8]) -> Bool {
 //
 // None spans two lines, so a long log can be passed a line at a time.
 pub fn demangle_log(log: Str) -> Text {
+  claim result == readable(log, 0)
+  claim never panics
+  claim terminates
+
+  proof stays_utf8(log, 0)
   demangle_log_bytes(log).into_text() else panic("only ASCII is replaced, and only by text")
 }
 
 // Does the same for a log that may not be valid UTF-8.
 pub fn demangle_log_bytes(log: [u8]) -> List<u8> {
   spec has_no_identifier = every end in 0..log.size + 1 {
-    every first in 0..end { name_of(log[first..end]) is none }
+    every first in 0..end { name_in(log, first, end) is none }
   }
 
+  claim result == readable(log, 0)
   claim if has_no_identifier { result == log }
+  claim never panics
   claim terminates
 
   var out = List<u8>(), start: Size = 0
   while start < log.size {
+    invariant start <= log.size and logs.is_between_tokens(log, start)
+    invariant out + readable(log, start) == readable(log, 0)
+    invariant if has_no_identifier { out == log[..start] }
+
     end = logs.token_end(log, start)
     token = log[start..end]
+    prove name_in(token, 0, token.size) == name_in(log, start, end)
+    proof has_no_start(log, start + 1, end)
     if name_of(token) is some(name) { logs.write_name(edit out, name) } else { out.extend(token) }
     start = end
   }
@@ -110,7 +126,34 @@ pub fn demangle_log_bytes(log: [u8]) -> List<u8> {
   out
 }
 
+// What the log should become, from `at` on. Each byte is kept, unless an identifier starts there.
+spec fn readable(log: [u8], at: Int) -> [u8] {
+  require 0 <= at <= log.size
+  decreases log.size - at
+
+  if at == log.size { return [] }
+  end = word_end(log, at)
+  if can_start_identifier(log, at) and name_in(log, at, end) is some(name) {
+    logs.shown(name) + readable(log, end)
+  } else {
+    [log[at]] + readable(log, at + 1)
+  }
+}
+
+// What `demangle` makes of a part of the log.
+spec fn name_in(log: [u8], start: Int, end: Int) -> Text? {
+  require 0 <= start <= end <= log.size
+  claim if result is not none { end > start and log[start..end].starts_with(format.prefix) }
+
+  if end - start > Size.max_items() { return none }
+  word = try log[start..end].utf8()
+  if demangle(word) returns some(name) { return name }
+  none
+}
+
 fn name_of(token: [u8]) -> Text? {
+  claim result == name_in(token, 0, token.size)
+
   // Few tokens have the prefix, so this saves checking that the rest are UTF-8.
   if token.starts_with(format.prefix) { demangle(try token.utf8()) } else { none }
 }

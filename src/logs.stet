@@ -6,11 +6,59 @@ import ./words { legal_bytes }
 const color_code_start = "\u{1b}["
 const color_code_parameters = ascii_set("0123456789;:")
 
+pub spec fn is_word_byte(byte: u8) -> Bool { byte is 'a'..='z' | 'A'..='Z' | '0'..='9' | '_' }
+
+// Where the run of letters, digits and underscores at `start` ends.
+pub spec fn word_end(log: [u8], start: Int) -> Int {
+  require 0 <= start <= log.size
+  decreases log.size - start
+  claim start <= result <= log.size and (result == log.size or not is_word_byte(log[result]))
+  claim every at in start..result { is_word_byte(log[at]) }
+
+  if start < log.size and is_word_byte(log[start]) { word_end(log, start + 1) } else { start }
+}
+
+// Whether an identifier that started here wouldn't be the rest of a longer word.
+pub spec fn can_start_identifier(log: [u8], at: Int) -> Bool {
+  require 0 <= at <= log.size
+
+  at == 0 or not is_word_byte(log[at - 1]) or any start in 0..at { is_color_code(log, start, at) }
+}
+
+pub spec fn is_color_code(log: [u8], start: Int, end: Int) -> Bool {
+  0 <= start
+    and start + 3 <= end <= log.size
+    and log[start] == 0x1b
+    and log[start + 1] == '['
+    and (every at in start + 2..end - 1 { log[at] is '0'..='9' | ';' | ':' })
+    and log[end - 1] is 'a'..='z' | 'A'..='Z'
+}
+
+// The scan isn't in the middle of a word, or of a color code that an identifier could follow.
+pub spec fn is_between_tokens(log: [u8], at: Int) -> Bool {
+  require 0 <= at <= log.size
+
+  (at == log.size or not is_word_byte(log[at]) or can_start_identifier(log, at))
+    and every start in 0..at {
+      every end in at + 1..log.size + 1 {
+        if is_color_code(log, start, end) { appears_at(log, format.prefix, end - 1) }
+      }
+    }
+}
+
 // Returns the end of the token that starts at `start`. That's a whole run of letters, digits and
 // underscores, or a terminal's color code, or else one byte.
 pub fn token_end(log: [u8], start: Size) -> Size {
   require start < log.size
+  proved require is_between_tokens(log, start)
   claim start < result <= log.size
+  claim is_between_tokens(log, result)
+  claim if is_word_byte(log[start]) { result == word_end(log, start) }
+
+  // No identifier starts inside it.
+  claim every at in start + 1..result {
+    not (can_start_identifier(log, at) and appears_at(log, format.prefix, at))
+  }
 
   if legal_bytes.has(log[start]) { return log.skip(start, legal_bytes) }
   color_code_end(log, start) else { start + 1 }
@@ -20,6 +68,12 @@ pub fn token_end(log: [u8], start: Size) -> Size {
 // would otherwise look like the start of a longer identifier.
 fn color_code_end(log: [u8], start: Size) -> Size? {
   require start < log.size
+  claim if result is some(end) { is_color_code(log, start, end) }
+  claim every end in 0..log.size + 1 {
+    if is_color_code(log, start, end) {
+      result == end or (result is none and appears_at(log, format.prefix, end - 1))
+    }
+  }
 
   if not log[start..].starts_with(color_code_start) { return none }
   last = log.skip(start + color_code_start.size, color_code_parameters)
@@ -32,14 +86,33 @@ fn color_code_end(log: [u8], start: Size) -> Size? {
 // Anyone who can get text into a log can make up an identifier. So a character that could forge a
 // line or control a terminal is shown by its code point, as in `\u{a}`.
 pub fn write_name(edit out: List<u8>, name: Str) {
-  var shown = ""
+  claim out == old out + shown(name)
+
+  var text = ""
   for char in name.chars {
+    invariant text.bytes + shown(_rest) == shown(name)
+
     if char.is_unsafe_to_print() {
-      shown.add("\\u\{{Int(char).to_radix(16, 1)}}")
+      text.add("\\u\{{Int(char).hex(1)}}")
     } else {
-      shown.push_char(char)
+      text.push_char(char)
     }
   }
 
-  out.extend(shown)
+  out.extend(text)
+}
+
+// How a name appears in a log.
+pub spec fn shown(name: Str) -> [u8] {
+  claim is_utf8(result)
+
+  shown_chars(name.chars.remaining())
+}
+
+spec fn shown_chars(chars: [Char]) -> [u8] {
+  claim is_utf8(result)
+
+  char = chars.first() else return []
+  text = if char.is_unsafe_to_print() { "\\u\{{Int(char).hex(1)}}" } else { "{char}" }
+  text.bytes + shown_chars(chars[1..])
 }
