@@ -1,6 +1,7 @@
 // Laws about more than one call. This file has no "pub module" line, so users can't import it.
 
-import ./mangler { demangle, mangle }
+import ./mangler { demangle, demangle_log, demangle_log_bytes, mangle }
+import ./src/logs
 
 // This holds even between targets with different reserved words.
 pub proof fn different_names_get_different_identifiers(
@@ -22,4 +23,34 @@ pub fn only_what_mangle_writes_is_valid(identifier: Str) -> Bool {
   name = demangle(identifier) else return true
   shorter = List.filled_by(identifier.size - 1, size => identifier[..size] + "E")
   mangle(name, shorter) == identifier
+}
+
+// The text on one side of a line ending, a space, a quote or the like has no effect on the other.
+// So a log can be passed a line at a time.
+pub proof fn a_log_can_be_split(log: [u8], at: Size) {
+  require at < log.size
+  require log[at] is not 'a'..='z' | 'A'..='Z' | '0'..='9' | '_' | 0x1b | '[' | ';' | ':'
+
+  claim demangle_log_bytes(log)
+    == demangle_log_bytes(log[..at]) + [log[at]] + demangle_log_bytes(log[at + 1..])
+
+  mangler.splits(log, at, 0)
+}
+
+// With the law above, this says that an identifier in quotes or between spaces becomes its name.
+pub fn an_identifier_becomes_its_name(identifier: Str) -> Bool {
+  claim result
+
+  name = demangle(identifier) else return true
+  if name.char_list().any(char => char.is_unsafe_to_print()) { return true }
+  proof logs.safe_text_is_shown(name)
+  proof mangler.is_one_word(identifier)
+  demangle_log(identifier) == name
+}
+
+// No identifier can add or remove a line ending, or any other control byte.
+pub proof fn no_line_is_forged(log: [u8]) {
+  claim demangle_log_bytes(log).filter(byte => byte < ' ') == log.filter(byte => byte < ' ')
+
+  mangler.keeps_controls(log, 0)
 }

@@ -104,15 +104,28 @@ pub fn write_name(edit out: List<u8>, name: Str) {
 
 // How a name appears in a log.
 pub spec fn shown(name: Str) -> [u8] {
-  claim is_utf8(result)
+  claim is_utf8(result) and every byte in result { byte >= ' ' }
 
   shown_chars(name.chars.remaining())
 }
 
 spec fn shown_chars(chars: [Char]) -> [u8] {
-  claim is_utf8(result)
+  claim is_utf8(result) and every byte in result { byte >= ' ' }
 
   char = chars.first() else return []
   text = if char.is_unsafe_to_print() { "\\u\{{Int(char).hex(1)}}" } else { "{char}" }
   text.bytes + shown_chars(chars[1..])
+}
+
+pub proof fn safe_text_is_shown(name: Str) {
+  require every char in name.chars { not char.is_unsafe_to_print() }
+  claim shown(name) == name.bytes
+
+  words.joins_back(name)
+  safe_chars_are_shown(name.chars.remaining())
+}
+
+proof fn safe_chars_are_shown(chars: [Char]) {
+  require every char in chars { not char.is_unsafe_to_print() }
+  claim shown_chars(chars) == words.joined(chars)
 }

@@ -33,3 +33,81 @@ proof fn stays_utf8(log: [u8], at: Int) {
     utf8_join(log[at..next], readable(log, next))
   }
 }
+
+// `log[cut]` can't be part of an identifier or of a color code.
+spec fn is_cut(log: [u8], cut: Int) -> Bool {
+  0 <= cut < log.size and not logs.is_word_byte(log[cut]) and log[cut] is not 0x1b | '[' | ';' | ':'
+}
+
+internal proof fn splits(log: [u8], cut: Int, at: Int) {
+  require is_cut(log, cut), 0 <= at <= cut
+  decreases cut - at
+
+  spec before = log[..cut]
+  claim readable(log, at) == readable(before, at) + [log[cut]] + readable(log[cut + 1..], 0)
+
+  if at == cut {
+    forgets_before(log, cut, cut + 1)
+  } else {
+    end = word_end(log, at)
+    prove end == word_end(before, at) and log[at..end] == before[at..end]
+    prove every start in 0..at {
+      logs.is_color_code(log, start, at) == logs.is_color_code(before, start, at)
+    }
+
+    prove can_start_identifier(log, at) == can_start_identifier(before, at)
+    prove name_in(log, at, end) == name_in(before, at, end)
+    splits(log, cut, at + 1)
+    if end > at { splits(log, cut, end) }
+  }
+}
+
+proof fn forgets_before(log: [u8], cut: Int, at: Int) {
+  require is_cut(log, cut), cut < at <= log.size
+  decreases log.size - at
+
+  spec shift = cut + 1
+  spec after = log[shift..]
+  claim readable(log, at) == readable(after, at - shift)
+
+  if at == log.size { return }
+  end = word_end(log, at)
+  prove end - shift == word_end(after, at - shift)
+    and log[at..end] == after[at - shift..end - shift]
+  prove every start in 0..at {
+    logs.is_color_code(log, start, at) == logs.is_color_code(after, start - shift, at - shift)
+  }
+
+  prove every start in 0..at - shift {
+    logs.is_color_code(log, start + shift, at) == logs.is_color_code(after, start, at - shift)
+  }
+
+  prove can_start_identifier(log, at) == can_start_identifier(after, at - shift)
+  prove name_in(log, at, end) == name_in(after, at - shift, end - shift)
+  forgets_before(log, cut, at + 1)
+  if end > at { forgets_before(log, cut, end) }
+}
+
+internal proof fn keeps_controls(log: [u8], at: Int) {
+  require 0 <= at <= log.size
+  decreases log.size - at
+  claim readable(log, at).filter(byte => byte < ' ') == log[at..].filter(byte => byte < ' ')
+
+  if at == log.size { return }
+  end = word_end(log, at)
+  if can_start_identifier(log, at) and name_in(log, at, end) is some(name) {
+    keeps_controls(log, end)
+    prove logs.shown(name).filter(byte => byte < ' ') == []
+    prove log[at..end].filter(byte => byte < ' ') == []
+    prove log[at..] == log[at..end] + log[end..]
+  } else {
+    keeps_controls(log, at + 1)
+    prove log[at..] == [log[at]] + log[at + 1..]
+  }
+}
+
+internal proof fn is_one_word(identifier: Str) {
+  claim if demangle(identifier) returns some(name) { readable(identifier, 0) == logs.shown(name) }
+
+  prove if format.is_legal(identifier) { word_end(identifier, 0) == identifier.size }
+}

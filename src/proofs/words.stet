@@ -1,8 +1,8 @@
 part of words
 
-spec fn joined(chars: [Char]) -> [u8] { chars.flat_map(char => "{char}".bytes) }
+pub spec fn joined(chars: [Char]) -> [u8] { chars.flat_map(char => "{char}".bytes) }
 
-proof fn joins_back(word: Str) {
+pub proof fn joins_back(word: Str) {
   claim joined(word.chars.remaining()) == word.bytes
   decreases word.size
 
