@@ -5,7 +5,7 @@ pub module
 
 part src/proofs/mangler
 
-import ./src/codes { Script, is_written_in }
+import ./src/codes { Script, full_size, is_written_in }
 import ./src/decoder
 import ./src/encoder
 import ./src/format
@@ -20,6 +20,9 @@ pub fn mangle(name: Str, reserved: [Text] = []) -> Text {
   claim name.size <= 100 * result.size
   claim never panics
   claim terminates
+
+  // References never make it longer.
+  claim if reserved.is_empty() { result.size <= "Mg_E".size + full_size(name) }
 
   // It has no more padding than it needs.
   claim is_padded(result, encoder.encode(name))

@@ -119,3 +119,17 @@ pub spec fn Script.stands_for(self, start: [u8], name: [u8]) -> Bool {
     and meaning(@codes).name == name
     and name.size <= start.size * format.max_growth
 }
+
+// How many bytes a name's codes would take with no references.
+pub spec fn full_size(name: Str) -> Int {
+  decreases name.size
+
+  if name.is_empty() { return 0 }
+  if name.starts_with(", ") { return 1 + full_size(name[2..]) }
+  end = name.bytes.find_in(format.mark_starts) else name.size
+  if end == 0 {
+    1 + full_size(name[1..])
+  } else {
+    words.spelling(name[..end]).size + full_size(name[end..])
+  }
+}

@@ -32,6 +32,7 @@ type Encoder {
 pub fn encode(name: Str) -> Text {
   claim is_legal(result)
   claim codes.stands_for(result, name)
+  claim result.size <= format.prefix.size + codes.full_size(name)
   claim never panics
 
   start = Start {
@@ -43,6 +44,8 @@ pub fn encode(name: Str) -> Text {
   var encoder = Encoder { out: format.prefix, path: Path { start } }, input = scan.new(name)
   while input.peek_byte() is some(byte) {
     invariant encoder.is_valid() and encoder.meaning().name + input.rest.bytes == name.bytes
+    invariant encoder.out.size + codes.full_size(input.rest)
+      <= format.prefix.size + codes.full_size(name)
     decreases input.remaining()
 
     if format.mark_starts.has(byte) {
@@ -60,6 +63,7 @@ fn eat_mark(edit input: scan.Scanner) -> Mark {
   proved require input.rest.size > 0 and format.mark_starts.has(input.rest[0])
   claim input.remaining() < (old input).remaining()
   claim old input.rest == result.spelling + input.rest
+  claim (result == :spaced_comma) == (old input.rest).starts_with(", ")
   claim never panics
 
   for mark in Mark.all {
@@ -74,6 +78,7 @@ fn Encoder.add_word(edit self, word: Str) {
   require not word.is_empty()
   proved require @is_valid() and codes.is_word(word) and @covered + word.size <= Size.max_items()
   claim @is_valid() and @meaning().name == (old self).meaning().name + word.bytes
+  claim @out.size <= old @out.size + words.spelling(word).size
   claim never panics
 
   start = @here()
@@ -96,6 +101,7 @@ fn Encoder.add_word(edit self, word: Str) {
 fn Encoder.add_mark(edit self, mark: Mark) {
   proved require @is_valid() and @covered + mark.spelling.size <= Size.max_items()
   claim @is_valid() and @meaning().name == (old self).meaning().name + mark.spelling.bytes
+  claim @out.size <= old @out.size + 1
   claim never panics
 
   @out.push(mark.code)
@@ -176,6 +182,7 @@ fn Encoder.end_piece(edit self, start: Start, text: Id) {
   claim identical(@path, old @path)
     and identical(@enclosing, old @enclosing)
     and @catalog.entries == old @catalog.entries
+  claim @out == old @out or @out.size < old @out.size
   claim never panics
 
   number = @catalog.first_number(text)
