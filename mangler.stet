@@ -15,11 +15,13 @@ import ./src/logs { can_start_identifier, word_end }
 // The identifier is never one of `reserved`, which are compared exactly.
 pub fn mangle(name: Str, reserved: [Text] = []) -> Text {
   claim demangle(result) == name
-  claim decoder.decode(result) returns _ and decoder.decode(result) == name
   claim format.is_legal(result) and not reserved.has(result)
   claim name.size <= 100 * result.size
   claim never panics
   claim terminates
+
+  // The first law in proved.stet relies on this, since `demangle` could run out of memory.
+  claim decoder.decode(result) returns _ and decoder.decode(result) == name
 
   // References never make it longer.
   claim if reserved.is_empty() { result.size <= "Mg_E".size + full_size(name) }

@@ -37,18 +37,18 @@ pub proof fn a_log_can_be_split(log: [u8], at: Size) {
   mangler.splits(log, at, 0)
 }
 
-// With the law above, this says that an identifier in quotes or between spaces becomes its name.
+// With the law above, this says that an identifier in quotes or between spaces becomes its name,
+// unless the name has a character that's unsafe to print.
 pub fn an_identifier_becomes_its_name(identifier: Str) -> Bool {
   claim result
 
   name = demangle(identifier) else return true
   if name.char_list().any(char => char.is_unsafe_to_print()) { return true }
   proof logs.safe_text_is_shown(name)
-  proof mangler.is_one_word(identifier)
   demangle_log(identifier) == name
 }
 
-// No identifier can add or remove a line ending, or any other control byte.
+// No identifier can add or remove a line ending, or any other byte below the space.
 pub proof fn no_line_is_forged(log: [u8]) {
   claim demangle_log_bytes(log).filter(byte => byte < ' ') == log.filter(byte => byte < ' ')
 

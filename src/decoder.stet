@@ -38,6 +38,7 @@ pub fn decode(identifier: Str) -> Text? {
   var input = scan.new(try identifier.strip_prefix(format.prefix)), decoder = Decoder {}
   spec var count = 0
   loop {
+    // This holds for any input, however damaged, and is why no slice of the name can panic.
     invariant decoder.is_in_bounds()
     invariant every script: Script {
       if codes.is_written_in(script.codes, identifier) {

@@ -8,6 +8,7 @@ import ./format { is_legal }
 
 const radix = 26
 
+// What `write` adds, and `read` reads.
 pub spec fn spelling(number: Int) -> [u8] {
   require number >= 0
 
@@ -27,7 +28,6 @@ pub fn size(number: Size) -> Size {
 
   var count: Size = 1, left = number
   while left >= radix {
-    invariant count >= 1 and count + capitals(left / radix).size == spelling(number).size
     invariant left == number / radix.power(count - 1) and (count == 1 or left > 0)
 
     left /= radix

@@ -15,6 +15,7 @@ pub const legal_bytes = ascii_set_where(byte => byte.is_letter() or byte.is_digi
 
 const digits = ascii_set("0123456789")
 
+// What `write` adds, and `read` reads.
 pub spec fn spelling(word: Str) -> [u8] {
   claim result.size > 0 and result[0] is 'U' | '0'..='9' by { number_reads_back(word.size, 0) }
   claim word.size <= 4 * result.size by { char_count_is_close(word) }
@@ -24,6 +25,7 @@ pub spec fn spelling(word: Str) -> [u8] {
   ['U'] + decimal(chars.size) + spelled(chars, true, true)
 }
 
+// The characters after a word's length. `is_first` says whether they start the word.
 spec fn spelled(chars: [Char], has_escapes: Bool, is_first: Bool) -> [u8] {
   claim result.size >= chars.size
 

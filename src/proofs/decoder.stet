@@ -53,8 +53,6 @@ proof fn goes_on(all: [Code], count: Int, identifier: [u8], rest: [u8], so_far: 
 
   if count < all.size {
     starts_are_valid(all, count + 1)
-    prove codes.spelled(all[..count + 1])
-      == codes.spelled(all[..count]) + codes.spelling(all[count])
     spelling_splits(all, count + 1)
   }
 }

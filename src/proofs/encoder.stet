@@ -1,3 +1,10 @@
+// Why the encoder's codes are valid, and mean the name.
+//
+// A swap takes back codes and their pieces' numbers, so the catalog could be left with a number
+// that a decoder never gives. But a text is newer than its parts, so if a piece is a repeat,
+// nothing has been added to the catalog since it began. The swap then goes back to a state that was
+// valid.
+
 part of encoder
 
 // The codes that had been written at some moment, and what the catalog held then.

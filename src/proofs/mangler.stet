@@ -1,5 +1,6 @@
 part of mangler
 
+// Bytes where no identifier starts are kept.
 proof fn has_no_start(log: [u8], start: Int, end: Int) {
   require 0 <= start <= end <= log.size
   require every at in start..end {
@@ -21,15 +22,10 @@ proof fn stays_utf8(log: [u8], at: Int) {
   end = word_end(log, at)
   if can_start_identifier(log, at) and name_in(log, at, end) is some(name) {
     stays_utf8(log, end)
-    utf8_join(logs.shown(name), readable(log, end))
   } else {
-    utf8_chars_cut(log, at)
-    utf8_rest(log[at..])
     next = at + utf8_width(log[at])
-    prove log.is_boundary(next)
     has_no_start(log, at + 1, next)
     stays_utf8(log, next)
-    utf8_part(log, at, next)
     utf8_join(log[at..next], readable(log, next))
   }
 }
@@ -56,12 +52,12 @@ internal proof fn splits(log: [u8], cut: Int, at: Int) {
     }
 
     prove can_start_identifier(log, at) == can_start_identifier(before, at)
-    prove name_in(log, at, end) == name_in(before, at, end)
     splits(log, cut, at + 1)
     if end > at { splits(log, cut, end) }
   }
 }
 
+// What follows a cut is read as if it were the whole log.
 proof fn forgets_before(log: [u8], cut: Int, at: Int) {
   require is_cut(log, cut), cut < at <= log.size
   decreases log.size - at
@@ -72,18 +68,7 @@ proof fn forgets_before(log: [u8], cut: Int, at: Int) {
 
   if at == log.size { return }
   end = word_end(log, at)
-  prove end - shift == word_end(after, at - shift)
-    and log[at..end] == after[at - shift..end - shift]
-  prove every start in 0..at {
-    logs.is_color_code(log, start, at) == logs.is_color_code(after, start - shift, at - shift)
-  }
-
-  prove every start in 0..at - shift {
-    logs.is_color_code(log, start + shift, at) == logs.is_color_code(after, start, at - shift)
-  }
-
   prove can_start_identifier(log, at) == can_start_identifier(after, at - shift)
-  prove name_in(log, at, end) == name_in(after, at - shift, end - shift)
   forgets_before(log, cut, at + 1)
   if end > at { forgets_before(log, cut, end) }
 }
@@ -102,12 +87,5 @@ internal proof fn keeps_controls(log: [u8], at: Int) {
     prove log[at..] == log[at..end] + log[end..]
   } else {
     keeps_controls(log, at + 1)
-    prove log[at..] == [log[at]] + log[at + 1..]
   }
-}
-
-internal proof fn is_one_word(identifier: Str) {
-  claim if demangle(identifier) returns some(name) { readable(identifier, 0) == logs.shown(name) }
-
-  prove if format.is_legal(identifier) { word_end(identifier, 0) == identifier.size }
 }

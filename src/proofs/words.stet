@@ -8,10 +8,8 @@ pub proof fn joins_back(word: Str) {
 
   if word.size > 0 {
     char = word.chars.remaining()[0]
-    utf8_rest(word)
     prove word.starts_with("{char}")
     rest: Str = word["{char}".size..]
-    prove word.chars.remaining() == [char] + rest.chars.remaining()
     joins_back(rest)
   }
 }
