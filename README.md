@@ -41,17 +41,19 @@ A piece is a word, or a name or type argument from its start to the end of a lat
 A name is never more than 100 times as long as its identifier, so a few forged references in a log can't fill memory. To keep it so, a reference is used only if the name up to the end of the piece has at most 100 times as many UTF-8 bytes as the identifier up to the end of the reference, counting `Mg_`. Otherwise the piece is spelled out again, with any references inside it, and gets a new number.
 
 ## How sure it is
-**Proved**
-- An identifier starts with a letter, has only ASCII letters, digits and underscores, never has two underscores in a row, and isn't a reserved word.
-- The step that swaps a piece for a reference does so only if that makes the identifier shorter.
-- A log comes back unchanged from `demangle_log_bytes` if `demangle` accepts no part of it.
-- `mangle` and `demangle_log_bytes` never loop forever.
+**Proved,** for every input, so long as memory doesn't run out. The claims are in mangler.stet and proved.stet.
+- All four calls end, and none panics, whatever the name, identifier or log.
+- `demangle` returns the original name for whatever `mangle` returns. Different names never share an identifier, even with different reserved words.
+- `demangle` accepts nothing but what `mangle` writes for that name, given some list of reserved words.
+- An identifier starts with a letter, has only ASCII letters, digits and underscores, never has two underscores in a row, and isn't a reserved word. It has no more padding than it needs.
+- A piece is swapped for a reference only if that's shorter, and an identifier without padding is never longer than it would be with no references.
+- A name never has more than 100 times as many bytes as its identifier.
+- In a log, a run of ASCII letters, digits and underscores is replaced by its name exactly when `demangle` accepts it, and every other byte is kept, in order. The last letter of a color code doesn't count as part of a run that follows it. A name's characters that are unsafe to print are shown as escapes.
+- No identifier can add or remove a line ending, or any other byte below the space. A log gives the same result if it's passed a line at a time.
 
-**Checked on every call.** `mangle` decodes its identifier before returning it, and panics if that doesn't give the name. From this it's proved that `demangle` returns the original name for whatever `mangle` returns, and that different names never share an identifier, even with different reserved words.
+`mangle` also decodes its own answer on every call, and would panic if that weren't the name. It's proved that this never happens. src/codes.stet says how that proof is put together.
 
 **Only tested**
-- That no input causes a panic, including that one.
-- That identifiers follow the format above and use the references that they should, by comparison with a plain version in tests/plain.tests.
-- That `demangle` refuses identifiers that are cut short or damaged.
-- That a log's identifiers are all found and replaced, and that the text around them is kept.
-- The bound of 100 times, and that huge names and hostile logs are handled quickly (test/large.stet).
+- That identifiers follow the format above, and use every reference that they should. The proofs show that the two directions agree, and would still hold for some other formats. So tests/model.tests compares identifiers with a plain version in tests/plain.tests, on names of every shape, and tests/growth.tests tries the rule of 100 times at its edge.
+- Which characters are unsafe to print, apart from those below the space, and the digits of their escapes.
+- That huge names and hostile logs are handled quickly (test/large.stet). Nothing is proved about time or memory.
