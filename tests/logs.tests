@@ -40,6 +40,12 @@ test "an identifier that a compiler has highlighted is found" {
   expect demangle_log("{color}Mg_4mainE\u{1b}[m") == "{color}main\u{1b}[m"
 }
 
+test "so is one that follows a terminal's other codes" {
+  // These are what `tput sgr0` prints for rxvt-unicode, and `tput cnorm` for xterm and for Linux.
+  code = each("\u{1b}[m\u{1b}(B", "\u{1b}[?12l\u{1b}[?25h", "\u{1b}[?25h\u{1b}[?0c")
+  expect demangle_log("error: {code}Mg_4mainE") == "error: {code}main"
+}
+
 test "a color code that's cut short is left alone" {
   broken = each("\u{1b}", "\u{1b}[", "\u{1b}[31;")
   expect demangle_log("{broken} Mg_1aE {broken}") == "{broken} a {broken}"
