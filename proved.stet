@@ -25,11 +25,13 @@ pub fn only_what_mangle_writes_is_valid(identifier: Str) -> Bool {
   mangle(name, shorter) == identifier
 }
 
-// The text on one side of a line ending, a space, a quote or the like has no effect on the other.
-// So a log can be passed a line at a time.
+// The text on one side of a space, a quote or the like has no effect on the other, unless that byte
+// is inside a terminal code.
 pub proof fn a_log_can_be_split(log: [u8], at: Size) {
-  require at < log.size
-  require log[at] is not 'a'..='z' | 'A'..='Z' | '0'..='9' | '_' | 0x1b | '[' | ';' | ':'
+  require at < log.size and not logs.is_word_byte(log[at])
+  require every start in 0..at + 1 {
+    every end in at + 1..log.size + 1 { not logs.is_terminal_code(log, start, end) }
+  }
 
   claim demangle_log_bytes(log)
     == demangle_log_bytes(log[..at]) + [log[at]] + demangle_log_bytes(log[at + 1..])
@@ -37,7 +39,16 @@ pub proof fn a_log_can_be_split(log: [u8], at: Size) {
   mangler.splits(log, at, 0)
 }
 
-// With the law above, this says that an identifier in quotes or between spaces becomes its name,
+// A line ending is never inside one, so a log can be passed a line at a time.
+pub proof fn a_log_can_be_split_at_any_line(log: [u8], at: Size) {
+  require at < log.size and log[at] is '\n' | '\r'
+  claim demangle_log_bytes(log)
+    == demangle_log_bytes(log[..at]) + [log[at]] + demangle_log_bytes(log[at + 1..])
+
+  a_log_can_be_split(log, at)
+}
+
+// With the laws above, this says that an identifier in quotes or between spaces becomes its name,
 // unless the name has a character that's unsafe to print.
 pub fn an_identifier_becomes_its_name(identifier: Str) -> Bool {
   claim result

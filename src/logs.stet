@@ -22,26 +22,34 @@ pub spec fn word_end(log: [u8], start: Int) -> Int {
 pub spec fn can_start_identifier(log: [u8], at: Int) -> Bool {
   require 0 <= at <= log.size
 
-  at == 0 or not is_word_byte(log[at - 1]) or any start in 0..at { is_color_code(log, start, at) }
+  at == 0
+    or not is_word_byte(log[at - 1])
+    or any start in 0..at { is_terminal_code(log, start, at) }
 }
 
-pub spec fn is_color_code(log: [u8], start: Int, end: Int) -> Bool {
+// Whether a terminal would take these bytes as one command, and show none of them. These are the
+// control sequences and escape sequences of ECMA-48 that end in a letter or a digit.
+pub spec fn is_terminal_code(log: [u8], start: Int, end: Int) -> Bool {
   0 <= start
-    and start + 3 <= end <= log.size
+    and start + 2 <= end <= log.size
     and log[start] == 0x1b
-    and log[start + 1] == '['
-    and (every at in start + 2..end - 1 { log[at] is '0'..='9' | ';' | ':' })
-    and log[end - 1] is 'a'..='z' | 'A'..='Z'
+    and if log[start + 1] == '[' {
+      (every at in start + 2..end - 1 { log[at] is ' '..='?' })
+        and log[end - 1] is 'a'..='z' | 'A'..='Z'
+    } else {
+      (every at in start + 1..end - 1 { log[at] is ' '..='/' })
+        and log[end - 1] is 'a'..='z' | 'A'..='Z' | '0'..='9'
+    }
 }
 
-// The scan isn't in the middle of a word, or of a color code that an identifier could follow.
+// The scan isn't in the middle of a word, or of a terminal code that an identifier could follow.
 pub spec fn is_between_tokens(log: [u8], at: Int) -> Bool {
   require 0 <= at <= log.size
 
   (at == log.size or not is_word_byte(log[at]) or can_start_identifier(log, at))
     and every start in 0..at {
       every end in at + 1..log.size + 1 {
-        if is_color_code(log, start, end) { appears_at(log, format.prefix, end - 1) }
+        if is_terminal_code(log, start, end) { appears_at(log, format.prefix, end - 1) }
       }
     }
 }
@@ -68,9 +76,9 @@ pub fn token_end(log: [u8], start: Size) -> Size {
 // would otherwise look like the start of a longer identifier.
 fn color_code_end(log: [u8], start: Size) -> Size? {
   require start < log.size
-  claim if result is some(end) { is_color_code(log, start, end) }
+  claim if result is some(end) { is_terminal_code(log, start, end) }
   claim every end in 0..log.size + 1 {
-    if is_color_code(log, start, end) {
+    if is_terminal_code(log, start, end) {
       result == end or (result is none and appears_at(log, format.prefix, end - 1))
     }
   }

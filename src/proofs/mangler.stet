@@ -30,9 +30,11 @@ proof fn stays_utf8(log: [u8], at: Int) {
   }
 }
 
-// `log[cut]` can't be part of an identifier or of a color code.
+// `log[cut]` isn't part of a word or of a terminal code.
 spec fn is_cut(log: [u8], cut: Int) -> Bool {
-  0 <= cut < log.size and not logs.is_word_byte(log[cut]) and log[cut] is not 0x1b | '[' | ';' | ':'
+  0 <= cut < log.size and not logs.is_word_byte(log[cut]) and every start in 0..cut + 1 {
+    every end in cut + 1..log.size + 1 { not logs.is_terminal_code(log, start, end) }
+  }
 }
 
 internal proof fn splits(log: [u8], cut: Int, at: Int) {
@@ -48,7 +50,7 @@ internal proof fn splits(log: [u8], cut: Int, at: Int) {
     end = word_end(log, at)
     prove end == word_end(before, at) and log[at..end] == before[at..end]
     prove every start in 0..at {
-      logs.is_color_code(log, start, at) == logs.is_color_code(before, start, at)
+      logs.is_terminal_code(log, start, at) == logs.is_terminal_code(before, start, at)
     }
 
     prove can_start_identifier(log, at) == can_start_identifier(before, at)
