@@ -25,7 +25,8 @@
 - An identifier with any amount of padding is valid, since some list of reserved words would give it.
 - In a log, an identifier that touches an ASCII letter, digit or underscore is part of a longer
   word, and is left alone. That includes the `_` that some linkers put in front. Letters of other
-  alphabets and a terminal's color codes may touch it. A color code is `ESC [`, any digits, `;` and
-  `:`, and then a letter that isn't the start of `Mg_`.
+  alphabets and terminal codes may touch it.
+- A terminal code is `ESC [`, any bytes from the space to `?`, and a letter. Or it's `ESC`, any bytes
+  from the space to `/`, and a letter or a digit. Its last letter is never the start of `Mg_`.
 - In a log, a name's control characters and marks that change the text's direction are shown as
   `\u{a}` and the like, so that a name can't forge a line. `demangle` returns them as they are.

@@ -48,7 +48,7 @@ A name is never more than 100 times as long as its identifier, so a few forged r
 - An identifier starts with a letter, has only ASCII letters, digits and underscores, never has two underscores in a row, and isn't a reserved word. It has no more padding than it needs.
 - A piece is swapped for a reference only if that's shorter, and an identifier without padding is never longer than it would be with no references.
 - A name never has more than 100 times as many bytes as its identifier.
-- In a log, a run of ASCII letters, digits and underscores is replaced by its name exactly when `demangle` accepts it, and every other byte is kept, in order. The last letter of a color code doesn't count as part of a run that follows it. A name's characters that are unsafe to print are shown as escapes.
+- In a log, a run of ASCII letters, digits and underscores is replaced by its name exactly when `demangle` accepts it, and every other byte is kept, in order. The last letter or digit of a terminal code, such as one that sets a color, doesn't count as part of a run that follows it. A name's characters that are unsafe to print are shown as escapes.
 - No identifier can add or remove a line ending, or any other byte below the space. A log gives the same result if it's passed a line at a time.
 
 `mangle` also decodes its own answer on every call, and would panic if that weren't the name. It's proved that this never happens. src/codes.stet says how that proof is put together.

@@ -3,8 +3,11 @@
 import ./format
 import ./words { legal_bytes }
 
-const color_code_start = "\u{1b}["
-const color_code_parameters = ascii_set("0123456789;:")
+const escape: u8 = 0x1b
+
+// What comes before a terminal code's last byte, if the code starts with `ESC [` and if it doesn't.
+const parameter_bytes = ascii_set_where(byte => byte is ' '..='?')
+const intermediate_bytes = ascii_set_where(byte => byte is ' '..='/')
 
 pub spec fn is_word_byte(byte: u8) -> Bool { byte is 'a'..='z' | 'A'..='Z' | '0'..='9' | '_' }
 
@@ -55,7 +58,7 @@ pub spec fn is_between_tokens(log: [u8], at: Int) -> Bool {
 }
 
 // Returns the end of the token that starts at `start`. That's a whole run of letters, digits and
-// underscores, or a terminal's color code, or else one byte.
+// underscores, or a terminal code, or else one byte.
 pub fn token_end(log: [u8], start: Size) -> Size {
   require start < log.size
   proved require is_between_tokens(log, start)
@@ -69,12 +72,12 @@ pub fn token_end(log: [u8], start: Size) -> Size {
   }
 
   if legal_bytes.has(log[start]) { return log.skip(start, legal_bytes) }
-  color_code_end(log, start) else { start + 1 }
+  terminal_code_end(log, start) else { start + 1 }
 }
 
-// Compilers put such a code right before a name that they highlight. It ends in a letter, which
-// would otherwise look like the start of a longer identifier.
-fn color_code_end(log: [u8], start: Size) -> Size? {
+// Tools put such a code right before a name, to change its color or move the cursor. It ends in a
+// letter or a digit, which would otherwise look like the start of a longer identifier.
+fn terminal_code_end(log: [u8], start: Size) -> Size? {
   require start < log.size
   claim if result is some(end) { is_terminal_code(log, start, end) }
   claim every end in 0..log.size + 1 {
@@ -83,9 +86,17 @@ fn color_code_end(log: [u8], start: Size) -> Size? {
     }
   }
 
-  if not log[start..].starts_with(color_code_start) { return none }
-  last = log.skip(start + color_code_start.size, color_code_parameters)
-  if not (try log.get(last)).is_letter() { return none }
+  if log[start] != escape { return none }
+  has_bracket = log.get(start + 1) == '['
+  last = if has_bracket {
+    log.skip(start + 2, parameter_bytes)
+  } else {
+    log.skip(start + 1, intermediate_bytes)
+  }
+
+  // After a bracket, any digits have been skipped.
+  byte = try log.get(last)
+  if not byte.is_letter() and not byte.is_digit() { return none }
 
   // A code that was cut short mustn't take the first letter of an identifier that follows it.
   if log[last..].starts_with(format.prefix) { none } else { last + 1 }

@@ -46,13 +46,27 @@ test "so is one that follows a terminal's other codes" {
   expect demangle_log("error: {code}Mg_4mainE") == "error: {code}main"
 }
 
+test "a terminal code ends where a terminal would end it" {
+  code = "\u{1b}" + each("7", "M", "(0", "%/G", "[2 q", "[>4;2m", "[!p")
+  expect demangle_log("{code}Mg_1aE") == "{code}a"
+
+  // What follows the code is shown, so here it's the start of a longer word.
+  longer = code + each("x", "1", "_") + "Mg_1aE"
+  expect demangle_log(longer) == longer
+}
+
+test "a letter isn't part of a terminal code that has already ended" {
+  log = "\u{1b}" + each("=", "\\", "(?", "[@", "[2~", "[1\n", "\n", "(\r") + "xMg_1aE"
+  expect demangle_log(log) == log
+}
+
 test "a color code that's cut short is left alone" {
   broken = each("\u{1b}", "\u{1b}[", "\u{1b}[31;")
   expect demangle_log("{broken} Mg_1aE {broken}") == "{broken} a {broken}"
 }
 
 test "a color code that's cut short doesn't take an identifier's first letter as its last" {
-  broken = each("\u{1b}[", "\u{1b}[31;")
+  broken = each("\u{1b}", "\u{1b}(", "\u{1b}[", "\u{1b}[31;", "\u{1b}[?")
   expect demangle_log("{broken}Mg_1aE") == "{broken}a"
   expect demangle_log("{broken}MMg_1aE") == "{broken}Ma"
 
