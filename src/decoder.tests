@@ -1,3 +1,5 @@
+import ./encoder
+
 // `demangle` would refuse these anyway, but only after the costly work of encoding them.
 
 test "a reference in the middle of a path has to be to a word" {
@@ -14,4 +16,31 @@ test "a word can't run on from the one before it" {
   // Otherwise this would stand for one word of 19,900 characters, each of which needs an escape.
   expect decode("Mg_U199{"_Ew".repeat(199)}{"Ra".repeat(99)}E") is none
   expect decode(each("Mg_1a1bE", "Mg_2abRaE", "Mg_2abKRa1cE", "Mg_2abD2cdKRcRaE")) is none
+}
+
+// Whatever `decode` accepts is encoded next, and that mustn't take much more room than a valid
+// identifier would. A word can triple, if it was forged without its escapes.
+test "no run of codes makes a name whose real identifier is much longer" {
+  (start, last_piece) = each(
+    ("40" + "~".repeat(40), "Ra"),
+    ("U40" + "a_Bu".repeat(20), "Ra"),
+    ("1a" + "D1a".repeat(12), "Ry"),
+    ("U2_Bga" + "D1a".repeat(12), "Ry"),
+    ("L".repeat(20) + "G".repeat(20), "Rt"),
+  )
+
+  steps: List<Text> = ["Ra", last_piece, "1a", "0", "U1_Bg", "D", "L", "G", "K"]
+  var runs: List<Text> = [""], accepted = 0
+  for _ in 0..3 {
+    runs = runs.flat_map(run => steps.map(step => run + step))
+    for run in runs {
+      identifier = "Mg_{start}{run.repeat(20)}E"
+      name = decode(identifier) else continue
+      expect encoder.encode(name).size <= 3 * identifier.size
+      accepted += 1
+    }
+  }
+
+  // Only the word with marks hidden in it is refused whatever follows it.
+  expect (accepted == 0) == start.contains("_Bu")
 }
