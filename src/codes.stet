@@ -47,14 +47,21 @@ pub spec fn meaning(codes: [Code]) -> Meaning {
 
 pub spec fn Meaning.followed_by(self, code: Code) -> Meaning {
   match code {
-    :word(word) => Meaning { ..@with_word(word), is_valid: @is_valid and is_word(word) }
+    :word(word) => {
+      Meaning { ..@with_word(word), is_valid: @is_valid and @can_start_word() and is_word(word) }
+    }
     :mark(mark) => @with_mark(mark)
     :reference(number) => {
       piece = @pieces.get(number) else return Meaning { ..self, is_valid: false }
-      is_valid = @is_valid and (piece.is_word or @name.size == @path_start)
+      is_valid = @is_valid and @can_start_word() and (piece.is_word or @name.size == @path_start)
       Meaning { ..@with_text(piece.text), is_valid }
     }
   }
+}
+
+// A word comes at the start of a path, or after a mark inside one.
+pub spec fn Meaning.can_start_word(self) -> Bool {
+  @name.size == @path_start or @name.last() is '.' | '>'
 }
 
 pub spec fn is_word(text: [u8]) -> Bool {

@@ -22,9 +22,9 @@ type Decoder {
 // followed, or stand for more text than the format allows.
 //
 // The caller finds out whether the encoder would have chosen these codes, by encoding the name.
-// That takes memory for each different piece. So two kinds of forgery are refused here, which
-// could each make a hundred new pieces from one reference: a word with marks hidden in it, and a
-// reference to several words in the middle of a path.
+// That takes memory for each different piece. So three kinds of forgery are refused here, which
+// could each have it spell out all that a reference stands for: a word with marks hidden in it, a
+// reference to several words in the middle of a path, and a word that runs on from the last.
 pub fn decode(identifier: Str) -> Text? {
   claim every script: Script {
     if codes.is_written_in(script.codes, identifier) {
@@ -83,6 +83,7 @@ fn Decoder.read_code(edit self, edit input: Scanner, max_size: Int) -> Bool {
     number = numerals.read(edit input) else return false
     piece = @pieces.get(number) else return false
     if @name.size + piece.end - piece.start > max_size { return false }
+    if not @can_start_word() { return false }
     if not piece.is_word and @name.size != @path_start { return false }
     @repeat(piece)
   } else if Mark.all.first_where(each => each.code == code) is some(mark) {
@@ -90,11 +91,15 @@ fn Decoder.read_code(edit self, edit input: Scanner, max_size: Int) -> Bool {
     @add_mark(mark)
   } else {
     word = words.read(edit input) else return false
-    if word.bytes.find_in(format.mark_starts) is not none { return false }
+    if not @can_start_word() or word.bytes.find_in(format.mark_starts) is not none { return false }
     @add_word(word)
   }
 
   true
+}
+
+fn Decoder.can_start_word(self) -> Bool {
+  @name.size == @path_start or @name.bytes.last() is '.' | '>'
 }
 
 fn Decoder.add_word(edit self, word: Str) {

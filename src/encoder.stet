@@ -46,6 +46,9 @@ pub fn encode(name: Str) -> Text {
     invariant encoder.is_valid() and encoder.meaning().name + input.rest.bytes == name.bytes
     invariant encoder.out.size + codes.full_size(input.rest)
       <= format.prefix.size + codes.full_size(name)
+    invariant input.rest.is_empty()
+      or format.mark_starts.has(input.rest[0])
+      or encoder.meaning().can_start_word()
     decreases input.remaining()
 
     if format.mark_starts.has(byte) {
@@ -77,6 +80,7 @@ fn Encoder.add_word(edit self, word: Str) {
   from word
   require not word.is_empty()
   proved require @is_valid() and codes.is_word(word) and @covered + word.size <= Size.max_items()
+  proved require @meaning().can_start_word()
   claim @is_valid() and @meaning().name == (old self).meaning().name + word.bytes
   claim @out.size <= old @out.size + words.spelling(word).size
   claim never panics
@@ -101,6 +105,7 @@ fn Encoder.add_word(edit self, word: Str) {
 fn Encoder.add_mark(edit self, mark: Mark) {
   proved require @is_valid() and @covered + mark.spelling.size <= Size.max_items()
   claim @is_valid() and @meaning().name == (old self).meaning().name + mark.spelling.bytes
+  claim @meaning().can_start_word()
   claim @out.size <= old @out.size + 1
   claim never panics
 
@@ -176,6 +181,7 @@ fn Encoder.end_piece(edit self, start: Start, text: Id) {
     and @is_piece(start, text)
     and @has_just_ended(start, @piece_count + 1)
   proved require @catalog.entries[Int(text)].is_word or start.starts_path()
+  proved require start.meaning().can_start_word()
   claim @is_written()
     and @has_just_ended(start, @piece_count)
     and @meaning().name == (old self).meaning().name
