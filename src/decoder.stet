@@ -65,7 +65,7 @@ pub fn decode(identifier: Str) -> Text? {
 
 // Returns false if the next code can't be followed, or would take the name past `max_size`.
 fn Decoder.read_code(edit self, edit input: Scanner, max_size: Int) -> Bool {
-  proved require @is_in_bounds()
+  proved require @is_in_bounds() and input.rest.size > 0
   claim @is_in_bounds()
   claim if result { input.remaining() < (old input).remaining() }
   claim every code: Code {
@@ -77,7 +77,7 @@ fn Decoder.read_code(edit self, edit input: Scanner, max_size: Int) -> Bool {
     }
   }
 
-  code = input.peek_byte() else return false
+  code = input.rest[0]
   if code == format.reference_code {
     _ = input.next()
     number = numerals.read(edit input) else return false
