@@ -28,5 +28,6 @@
   alphabets and terminal codes may touch it.
 - A terminal code is `ESC [`, any bytes from the space to `?`, and a letter. Or it's `ESC`, any bytes
   from the space to `/`, and a letter or a digit. Its last letter is never the start of `Mg_`.
-- In a log, a name's control characters and marks that change the text's direction are shown as
-  `\u{a}` and the like, so that a name can't forge a line. `demangle` returns them as they are.
+- In a log, a name's control characters, line and paragraph separators and marks that change the
+  text's direction are shown as `\u{a}` and the like, so that a name can't forge a line. So are
+  U+10FE80 to U+10FEFF, which Stet uses to stand for bytes. `demangle` returns them as they are.

@@ -49,11 +49,11 @@ A name is never more than 100 times as long as its identifier, so a few forged r
 - A piece is swapped for a reference only if that's shorter, and an identifier without padding is never longer than it would be with no references.
 - A name never has more than 100 times as many bytes as its identifier.
 - In a log, a run of ASCII letters, digits and underscores is replaced by its name exactly when `demangle` accepts it, and every other byte is kept, in order. The last letter or digit of a terminal code, such as one that sets a color, doesn't count as part of a run that follows it. A name's characters that are unsafe to print are shown as escapes.
-- No identifier can add or remove a line ending, or any other byte below the space. A log gives the same result if it's passed a line at a time.
+- No identifier can add or remove a newline, a carriage return or any other byte below the space. A log gives the same result if it's passed a line at a time.
 
 `mangle` also decodes its own answer on every call, and would panic if that weren't the name. It's proved that this never happens. src/codes.stet says how that proof is put together.
 
 **Only tested**
 - That identifiers follow the format above, and use every reference that they should. The proofs show that the two directions agree, and would still hold for some other formats. So tests/model.tests compares identifiers with a plain version in tests/plain.tests, on names of every shape, and tests/growth.tests tries the rule of 100 times at its edge.
-- Which characters are unsafe to print, apart from those below the space, and the digits of their escapes.
+- Which characters are unsafe to print, apart from those below the space, and the digits of their escapes. That includes Unicode's other line endings, such as U+2028. tests/logs.tests tries every character.
 - That huge names and hostile logs are handled quickly (test/large.stet). Nothing is proved about time or memory.

@@ -59,7 +59,7 @@ pub fn an_identifier_becomes_its_name(identifier: Str) -> Bool {
   demangle_log(identifier) == name
 }
 
-// No identifier can add or remove a line ending, or any other byte below the space.
+// No identifier can add or remove a newline, or any other byte below the space.
 pub proof fn no_line_is_forged(log: [u8]) {
   claim demangle_log_bytes(log).filter(byte => byte < ' ') == log.filter(byte => byte < ' ')
 

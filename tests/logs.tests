@@ -82,6 +82,25 @@ test "a name can't forge a line or control a terminal" {
   expect demangle_log(mangle("a\nb\u{1b}[2J\u{202e}")) == `a\u{a}b\u{1b}[2J\u{202e}`
 }
 
+table is_escaped(code_point: Int) -> Bool {
+  0..=0x1f or 0x7f..=0x9f => true                                          // Controls
+  0x2028 or 0x2029        => true                                          // Line separators
+  0x61c or 0x200e or 0x200f or 0x202a..=0x202e or 0x2066..=0x2069 => true  // Directions
+  0x10_fe80..=0x10_feff   => true                                          // Stand-ins for bytes
+  else                    => false
+}
+
+// The claims take the unsafe characters from std, so they'd still hold if it chose others.
+test "just the unsafe characters are escaped, and none grows more than six times" {
+  for code_point in 0..0x11_0000 {
+    char = Char.of(u32(code_point)) else continue
+    name = "{char}"
+    shown = demangle_log(mangle(name))
+    expect shown == if is_escaped(code_point) { "\\u\{{code_point.to_radix(16, 1)}}" } else { name }
+    expect shown.size <= 6 * name.size
+  }
+}
+
 test "bytes that aren't UTF-8 are kept" {
   expect demangle_log_bytes(concat([[0xff, 0], "Mg_1aE", [0xc3]])) == [0xff, 0, 'a', 0xc3]
 }
