@@ -20,6 +20,8 @@ Add it with `stet add PATH_TO_THIS_FOLDER tools/mangler`, and then:
 | `demangle_log(log)` | The log, with each complete valid identifier replaced by its name. A long log can be passed a line at a time. |
 | `demangle_log_bytes(log)` | The same, for a log that may not be UTF-8. |
 
+A hostile log can grow 600 times, since a name can be 100 times as long as its identifier, and an escape six times as long as its character. Scanning it takes twice that much memory. So if you don't trust a log, pass it a line at a time, and limit the length of a line.
+
 Identifiers are case-sensitive, and there's no limit on a name's length or nesting. demo/main.stet is a program to start from, which `stet build demo/main.stet -o tmp/demo` builds.
 
 ## The format
@@ -56,4 +58,4 @@ A name is never more than 100 times as long as its identifier, so a few forged r
 **Only tested**
 - That identifiers follow the format above, and use every reference that they should. The proofs show that the two directions agree, and would still hold for some other formats. So tests/model.tests compares identifiers with a plain version in tests/plain.tests, on names of every shape, and tests/growth.tests tries the rule of 100 times at its edge.
 - Which characters are unsafe to print, apart from those below the space, and the digits of their escapes. That includes Unicode's other line endings, such as U+2028. tests/logs.tests tries every character.
-- That huge names and hostile logs are handled quickly (test/large.stet). Nothing is proved about time or memory.
+- That huge names and hostile logs are handled quickly (test/large.stet), and that refusing a forged identifier takes little more memory than accepting a valid one (src/decoder.tests). Nothing is proved about time or memory.

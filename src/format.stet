@@ -5,7 +5,7 @@
 // number when it ends, so `a.B<C>` numbers `a`, `B`, `a.B`, `C` and `a.B<C>` from 0 to 4. A
 // reference stands for the piece with its number, and gets no number of its own.
 
-// It's long enough that a word in a log won't be a valid identifier by chance.
+// It's long enough that a word in a log is unlikely to be a valid identifier by chance.
 pub const prefix = "Mg_"
 
 // A reference is this code and a numeral.
