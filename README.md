@@ -20,7 +20,7 @@ Add it with `stet add PATH_TO_THIS_FOLDER tools/mangler`, and then:
 | `demangle_log(log)` | The log, with each complete valid identifier replaced by its name. A long log can be passed a line at a time. |
 | `demangle_log_bytes(log)` | The same, for a log that may not be UTF-8. |
 
-A hostile log can grow 600 times, since a name can be 100 times as long as its identifier, and an escape six times as long as its character. Scanning it takes twice that much memory. So if you don't trust a log, pass it a line at a time, and limit the length of a line.
+A hostile log can grow 600 times, since a name can be 100 times as long as its identifier, and an escape six times as long as its character. Scanning it can take twice that much memory. So if you don't trust a log, pass it a line at a time, and limit the length of a line.
 
 Identifiers are case-sensitive, and there's no limit on a name's length or nesting. demo/main.stet is a program to start from, which `stet build demo/main.stet -o tmp/demo` builds.
 

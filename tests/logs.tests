@@ -83,11 +83,12 @@ test "a name can't forge a line or control a terminal" {
 }
 
 table is_escaped(code_point: Int) -> Bool {
-  0..=0x1f or 0x7f..=0x9f => true                                          // Controls
-  0x2028 or 0x2029        => true                                          // Line separators
-  0x61c or 0x200e or 0x200f or 0x202a..=0x202e or 0x2066..=0x2069 => true  // Directions
-  0x10_fe80..=0x10_feff   => true                                          // Stand-ins for bytes
-  else                    => false
+  0..=0x1f or 0x7f..=0x9f            => true  // Controls
+  0x2028 or 0x2029                   => true  // Line separators
+  0x61c or 0x200e or 0x200f          => true  // Marks of direction
+  0x202a..=0x202e or 0x2066..=0x2069 => true  // Changes of direction
+  0x10_fe80..=0x10_feff              => true  // Stand-ins for bytes
+  else                               => false
 }
 
 // The claims take the unsafe characters from std, so they'd still hold if it chose others.

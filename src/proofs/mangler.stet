@@ -48,11 +48,8 @@ internal proof fn splits(log: [u8], cut: Int, at: Int) {
     forgets_before(log, cut, cut + 1)
   } else {
     end = word_end(log, at)
-    prove end == word_end(before, at) and log[at..end] == before[at..end]
-    prove every start in 0..at {
-      logs.is_terminal_code(log, start, at) == logs.is_terminal_code(before, start, at)
-    }
 
+    // Only the bytes before `at` decide this.
     prove can_start_identifier(log, at) == can_start_identifier(before, at)
     splits(log, cut, at + 1)
     if end > at { splits(log, cut, end) }
