@@ -91,7 +91,8 @@ fn is_ending(text: [u8]) -> Bool {
 }
 
 // Returns the log with each identifier replaced by its name. An identifier counts only if it's
-// whole and valid, and isn't part of a longer run of ASCII letters, digits and underscores.
+// whole and valid, and isn't part of a longer run of ASCII letters, digits and underscores. The run
+// may start with one underscore, as a symbol from Apple's linkers does, which is kept.
 //
 // None spans two lines, so a long log can be passed a line at a time.
 pub fn demangle_log(log: Str) -> Text {

@@ -42,6 +42,11 @@ test "an identifier that's cut short or runs on isn't valid" {
   expect demangle(identifier + each("E", "1aE", "_", " ")) is none
 }
 
+test "a linker's underscore isn't part of an identifier, and a name's is part of the name" {
+  expect demangle("_Mg_4mainE") is none
+  expect mangle("_main") == "Mg_5_mainE"
+}
+
 test "only the spelling that mangle writes is valid" {
   expect demangle("Mg_2abE") == "ab"
   expect demangle(each("Mg_02abE", "Mg_1a1bE", "Mg_U2abE", "Mg_U2a_DuE", "Mg_02ab0E")) is none

@@ -21,8 +21,15 @@ pub spec fn word_end(log: [u8], start: Int) -> Int {
   if start < log.size and is_word_byte(log[start]) { word_end(log, start + 1) } else { start }
 }
 
-// Whether an identifier that started here wouldn't be the rest of a longer word.
+// An identifier has to start its word, or be behind one underscore that does.
 pub spec fn can_start_identifier(log: [u8], at: Int) -> Bool {
+  require 0 <= at <= log.size
+
+  can_start_word(log, at) or (log[at - 1] == '_' and can_start_word(log, at - 1))
+}
+
+// Whether a word that started here wouldn't be the rest of a longer one.
+pub spec fn can_start_word(log: [u8], at: Int) -> Bool {
   require 0 <= at <= log.size
 
   at == 0
@@ -45,11 +52,15 @@ pub spec fn is_terminal_code(log: [u8], start: Int, end: Int) -> Bool {
     }
 }
 
-// The scan isn't in the middle of a word, or of a terminal code that an identifier could follow.
+// The scan isn't in the middle of a word, unless it has passed just the underscore before `Mg_`.
+// Nor is it in a terminal code that an identifier could follow.
 pub spec fn is_between_tokens(log: [u8], at: Int) -> Bool {
   require 0 <= at <= log.size
 
-  (at == log.size or not is_word_byte(log[at]) or can_start_identifier(log, at))
+  (at == log.size
+      or not is_word_byte(log[at])
+      or can_start_word(log, at)
+      or (can_start_identifier(log, at) and appears_at(log, format.prefix, at)))
     and every start in 0..at {
       every end in at + 1..log.size + 1 {
         if is_terminal_code(log, start, end) { appears_at(log, format.prefix, end - 1) }
@@ -58,19 +69,25 @@ pub spec fn is_between_tokens(log: [u8], at: Int) -> Bool {
 }
 
 // Returns the end of the token that starts at `start`. That's a whole run of letters, digits and
-// underscores, or a terminal code, or else one byte.
+// underscores, or a terminal code, or else one byte. But if a run starts with `_Mg_`, its
+// underscore is a token of its own, since Apple's linkers put one in front of every symbol.
 pub fn token_end(log: [u8], start: Size) -> Size {
   require start < log.size
   proved require is_between_tokens(log, start)
   claim start < result <= log.size
   claim is_between_tokens(log, result)
-  claim if is_word_byte(log[start]) { result == word_end(log, start) }
+  claim if log[start] == '_' and appears_at(log, format.prefix, start + 1) {
+    result == start + 1
+  } else if is_word_byte(log[start]) {
+    result == word_end(log, start)
+  }
 
   // No identifier starts inside it.
   claim every at in start + 1..result {
     not (can_start_identifier(log, at) and appears_at(log, format.prefix, at))
   }
 
+  if log[start] == '_' and log[start + 1..].starts_with(format.prefix) { return start + 1 }
   if legal_bytes.has(log[start]) { return log.skip(start, legal_bytes) }
   terminal_code_end(log, start) else { start + 1 }
 }

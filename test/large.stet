@@ -34,6 +34,11 @@ fn main() {
   readable = line.replace("NAME", name).repeat(200_000)
   check("a log of 200,000 lines", () => demangle_log(log) == readable)
 
+  symbols = "_Mg_4mainE __Mg_4mainE ".repeat(500_000)
+  check("a log of a million words with underscores in front", () => {
+    demangle_log(symbols) == "_main __Mg_4mainE ".repeat(500_000)
+  })
+
   // Each line's references would double its name 24 times, or its length is a lie.
   doubling = "bcdefghijklmnopqrstuvwxy".char_list().map(digit => "KR{digit}G").join("")
   hostile = "Mg_4PairL{"RaL".repeat(23)}3Int{doubling}E Mg_999999999999aE\n".repeat(20_000)
@@ -46,4 +51,7 @@ fn main() {
 
   endless = "Mg_9".repeat(2_000_000) + "\u{1b}[1;".repeat(2_000_000)
   check("a log of starts that never end", () => demangle_log(endless) == endless)
+
+  underscores = "_".repeat(8_000_000) + " " + "_Mg_".repeat(2_000_000) + " _Mg_".repeat(2_000_000)
+  check("a log of underscores that lead nowhere", () => demangle_log(underscores) == underscores)
 }

@@ -24,7 +24,7 @@ test "anything that isn't a complete valid identifier is left alone" {
     "Mg_4mainEs",
     "Mg_4mainE_2",
     "xMg_4mainE",
-    "_Mg_4mainE",
+    "__Mg_4mainE",
     "Mg_4mainEMg_4mainE",
   )
 
@@ -49,9 +49,10 @@ test "so is one that follows a terminal's other codes" {
 test "a terminal code ends where a terminal would end it" {
   code = "\u{1b}" + each("7", "M", "(0", "%/G", "[2 q", "[>4;2m", "[!p")
   expect demangle_log("{code}Mg_1aE") == "{code}a"
+  expect demangle_log("{code}_Mg_1aE") == "{code}_a"
 
   // What follows the code is shown, so here it's the start of a longer word.
-  longer = code + each("x", "1", "_") + "Mg_1aE"
+  longer = code + each("x", "1", "__", "x_", "1_") + "Mg_1aE"
   expect demangle_log(longer) == longer
 }
 
@@ -104,4 +105,59 @@ test "just the unsafe characters are escaped, and none grows more than six times
 
 test "bytes that aren't UTF-8 are kept" {
   expect demangle_log_bytes(concat([[0xff, 0], "Mg_1aE", [0xc3]])) == [0xff, 0, 'a', 0xc3]
+  expect demangle_log_bytes(concat([[0xff], "_Mg_1aE"])) == [0xff, '_', 'a']
+}
+
+// Tries the log as text and as bytes.
+fn expect_becomes(log: Str, readable: Str) {
+  expect demangle_log(log) == readable
+  expect demangle_log_bytes(log) == readable.bytes
+}
+
+test "an Apple linker's error is made readable, whole or a line at a time" {
+  log = [
+    "error: undefined symbol: _Mg_4shopD3MapL4TextC4ListLRdGGE",
+    ">>> referenced by m.o:(symbol _Mg_4mainE+0x8)",
+  ]
+
+  readable = [
+    "error: undefined symbol: _shop.Map<Text, List<Text>>",
+    ">>> referenced by m.o:(symbol _main+0x8)",
+  ]
+
+  expect_becomes(log.join("\n"), readable.join("\n"))
+  for at, line in log { expect_becomes(line, readable[at]) }
+}
+
+test "one underscore in front is kept, and none is added" {
+  expect_becomes(`_Mg_4mainE+0x8 "_Mg_1aXE", _Mg_1aE@8 Mg_1aE`, `_main+0x8 "_a", _a@8 a`)
+  expect_becomes("_Mg_E", "_")
+}
+
+test "the underscore may stand wherever an identifier may start" {
+  expect_becomes("\u{1b}[1m_Mg_4mainE\u{1b}[0m é_Mg_1aE", "\u{1b}[1m_main\u{1b}[0m é_a")
+
+  before = each("\n", "_ ", "x\u{1b}[m", "_\u{1b}[m", "\u{1b}[M", "\u{1b}", "\u{1b}(", "\u{1b}[31;")
+  expect_becomes("{before}_Mg_1aE", "{before}_a")
+}
+
+test "any other prefix or suffix still makes a longer word" {
+  log = each(
+    `__Mg_1aE x_Mg_1aE 9_Mg_1aE __imp__Mg_1aE _Mg_1aE_ _Mg_1aEx \nMg_1aE`,
+    `\n_Mg_1aE ___Mg_1aE _Mg_Mg_1aE _Mg__Mg_1aE Mg_1aE_Mg_1aE _Mg_1aE_Mg_1aE`,
+    "\u{1b}[31_Mg_1aE",
+  )
+
+  expect_becomes(log, log)
+}
+
+test "an underscore before a broken identifier is left alone with it" {
+  log = each("_ _Mg_ _Mg_4mai _Mg_01aE Mg_9_Mg_1aE", "_", "_M", "_Mg_")
+  expect_becomes(log, log)
+}
+
+test "behind an underscore, a name has the same escapes and is decoded just once" {
+  expect_becomes("_Mg_U3a_kbE", `_a\u{a}b`)
+  expect_becomes("Mg_7_Mg_1aEE _Mg_7_Mg_1aEE", "_Mg_1aE __Mg_1aE")
+  expect_becomes("_Mg_6Mg_1aEE", "_Mg_1aE")
 }

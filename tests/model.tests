@@ -125,6 +125,8 @@ test "a damaged identifier is refused, unless it's now another name's" {
       ] {
         if demangle(damaged) is some(name) {
           expect damaged == mangle(name) or damaged == mangle(name, [mangle(name)])
+        } else if damaged == "_" + original {
+          expect demangle_log(damaged) == "_io.Map<é, io.Map<T,Text>, Text>"
         } else {
           expect demangle_log(damaged) == damaged
         }
@@ -135,9 +137,18 @@ test "a damaged identifier is refused, unless it's now another name's" {
 
 type Entry = whole(Name) | cut_short(Name, u8) | glued(Name) | other(Token)
 
-test "a log changes just where it has a whole identifier" (entries: List<Entry>) {
+// What's right in front of an entry, and whether a whole identifier is still read behind it.
+table Lead          | source: Str | is_read: Bool {
+  nothing           | ""          | true
+  underscore        | "_"         | true
+  two_underscores   | "__"        | false
+  letter_underscore | "x_"        | false
+  digit_underscore  | "9_"        | false
+}
+
+test "a log changes just where it has a whole identifier" (entries: List<(Lead, Entry)>) {
   var log = "", expected = ""
-  for entry in entries {
+  for (lead, entry) in entries {
     text: Text = match entry {
       :whole(name) => mangle(source(name))
       :cut_short(name, size) => {
@@ -148,8 +159,9 @@ test "a log changes just where it has a whole identifier" (entries: List<Entry>)
       :other(token) => token.source
     }
 
-    log.add("{text}:")
-    expected.add(if entry is :whole(name) { "{source(name)}:" } else { "{text}:" })
+    shown = if lead.is_read and entry is :whole(name) { source(name) } else { text }
+    log.add("{lead.source}{text}:")
+    expected.add("{lead.source}{shown}:")
   }
 
   expect demangle_log(log) == expected
