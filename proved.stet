@@ -59,6 +59,21 @@ pub fn an_identifier_becomes_its_name(identifier: Str) -> Bool {
   demangle_log(identifier) == name
 }
 
+// A linker's underscore is kept, and the name behind it is shown as it would be without one.
+pub proof fn one_underscore_is_kept(symbol: Str) {
+  require symbol.starts_with("_") and demangle(symbol[1..]) is not none
+  claim demangle_log_bytes(symbol) == ['_'] + demangle_log_bytes(symbol[1..])
+}
+
+// No other prefix is read, so a word that only ends like an identifier is never changed.
+pub proof fn any_other_word_is_left_alone(word: [u8]) {
+  require every byte in word { byte is 'a'..='z' | 'A'..='Z' | '0'..='9' | '_' }
+  require not word.starts_with("Mg_") and not word.starts_with("_Mg_")
+  claim demangle_log_bytes(word) == word
+
+  mangler.has_no_start(word, 0, word.size)
+}
+
 // No identifier can add or remove a newline, or any other byte below the space.
 pub proof fn no_line_is_forged(log: [u8]) {
   claim demangle_log_bytes(log).filter(byte => byte < ' ') == log.filter(byte => byte < ' ')

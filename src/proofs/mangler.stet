@@ -1,7 +1,7 @@
 part of mangler
 
 // Bytes where no identifier starts are kept.
-proof fn has_no_start(log: [u8], start: Int, end: Int) {
+internal proof fn has_no_start(log: [u8], start: Int, end: Int) {
   require 0 <= start <= end <= log.size
   require every at in start..end {
     not (can_start_identifier(log, at) and appears_at(log, format.prefix, at))
