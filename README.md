@@ -20,9 +20,15 @@ Add it with `stet add PATH_TO_THIS_FOLDER tools/mangler`, and then:
 | `demangle_log(log)` | The log, with each complete valid identifier replaced by its name. A long log can be passed a line at a time. |
 | `demangle_log_bytes(log)` | The same, for a log that may not be UTF-8. |
 
+Apple's linkers put `_` in front of every symbol. So in a log, a word that's exactly one underscore and then a valid identifier becomes that underscore and then the name: `_Mg_4mainE` becomes `_main`. The underscore is kept, since a missing or extra one can be the cause of a link error. `demangle` doesn't accept it.
+
+No other prefix is read. Two underscores, a letter or a digit make a longer word, so `__Mg_4mainE` and `x_Mg_4mainE` are left alone. So is an identifier right after the `\n` of a JSON string, so take a message out of its JSON before you scan it.
+
 A hostile log can grow 600 times, since a name can be 100 times as long as its identifier, and an escape six times as long as its character. Scanning it can take twice that much memory. So if you don't trust a log, pass it a line at a time, and limit the length of a line.
 
-Identifiers are case-sensitive, and there's no limit on a name's length or nesting. demo/main.stet is a program to start from, which `stet build demo/main.stet -o tmp/demo` builds.
+Identifiers are case-sensitive, and there's no limit on a name's length or nesting. **A target that ignores case or limits an identifier's length can confuse two identifiers.** SQLite, for one, takes those of `Item` and `item` for the same table.
+
+demo/main.stet is a program to start from, which `stet build demo/main.stet -o tmp/demo` builds.
 
 ## The format
 An identifier is `Mg_`, then the codes below, then `E`.
@@ -50,7 +56,7 @@ A name is never more than 100 times as long as its identifier, so a few forged r
 - An identifier starts with a letter, has only ASCII letters, digits and underscores, never has two underscores in a row, and isn't a reserved word. It has no more padding than it needs.
 - A piece is swapped for a reference only if that's shorter, and an identifier without padding is never longer than it would be with no references.
 - A name never has more than 100 times as many bytes as its identifier.
-- In a log, a run of ASCII letters, digits and underscores is replaced by its name exactly when `demangle` accepts it, and every other byte is kept, in order. The last letter or digit of a terminal code, such as one that sets a color, doesn't count as part of a run that follows it. A name's characters that are unsafe to print are shown as escapes.
+- In a log, a run of ASCII letters, digits and underscores is replaced by its name exactly when `demangle` accepts it. If the run is one underscore and then something that `demangle` accepts, it becomes that underscore and then the name. Every other byte is kept, in order. The last letter or digit of a terminal code, such as one that sets a color, doesn't count as part of a run that follows it. A name's characters that are unsafe to print are shown as escapes.
 - No identifier can add or remove a newline, a carriage return or any other byte below the space. A log gives the same result if it's passed a line at a time.
 
 `mangle` also decodes its own answer on every call, and would panic if that weren't the name. It's proved that this never happens. src/codes.stet says how that proof is put together.
