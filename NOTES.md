@@ -4,6 +4,8 @@
 None.
 
 ## Rules that must always hold
+An identifier is in the cased form (`Mg_…`) or the caseless form (`mgq_…`). These hold for both.
+
 1. Different names never share an identifier.
 2. Every identifier decodes to its original name.
 3. The target accepts every identifier: it starts with a letter, has only ASCII letters, digits and
@@ -14,24 +16,35 @@ None.
 6. No log, however damaged or hostile, causes a panic, or takes time or memory that grows faster
    than the log does.
 7. A name is never more than 100 times as long as its identifier.
-8. The format in README.md is exact, and `demangle` accepts no other spelling. So any change to the
-   identifier that a name gets would stop those already in use from decoding.
+8. The formats in README.md are exact, and `demangle` accepts no other spelling, except that a
+   caseless identifier's letters may be in any case. So any change to the identifier that a name gets
+   would stop those already in use from decoding.
+9. Different names never get caseless identifiers that are equal when case is ignored, and each
+   decodes to its exact name however the target changes its case.
+10. A caseless identifier has no capitals, doesn't end with an underscore, and never equals a cased
+    one, even when case is ignored.
+11. An identifier given under a limit is never longer than the limit, and is the one that the name
+    gets without it. A name is refused only if its identifier is too long.
 
 ## Other rules
 - Every name is mangled, even one that's already a legal identifier, so that a log can be scanned
   for them. The empty name and names with unbalanced brackets, such as `operator<`, are accepted.
 - Spacing, case and Unicode spelling are part of a name, so `Map<A,B>` and `Map<A, B>` are different.
-- Reserved words are compared exactly, including their case.
+- Reserved words are compared exactly for the cased form. For the caseless form, the case of ASCII
+  letters is ignored, and that of other letters isn't.
+- A refusal's length counts the padding that the reserved words called for. Its message quotes and
+  escapes the name as a log line does, and its `name` field has the name as it was given.
 - An identifier with any amount of padding is valid, since some list of reserved words would give it.
 - In a log, an identifier that touches an ASCII letter, digit or underscore is part of a longer
   word, and is left alone. Letters of other alphabets and terminal codes may touch it. The one
   exception is a single underscore in front, which is kept, and may stand wherever an identifier may
   start. `demangle` refuses an identifier that has one.
 - A word that's a valid identifier by chance is replaced too. `Mg_E` is the empty name's, so it
-  disappears from a log, and `_Mg_E` becomes `_`.
+  disappears from a log, and `_Mg_E` becomes `_`. The same goes for `mgq_e`, in any case.
 - A name that's written into a log isn't scanned again, even if it looks like an identifier.
 - A terminal code is `ESC [`, any bytes from the space to `?`, and a letter. Or it's `ESC`, any bytes
-  from the space to `/`, and a letter or a digit. Its last letter is never the start of `Mg_`.
+  from the space to `/`, and a letter or a digit. Its last letter is never the start of `Mg_`, or
+  of `mgq_` in any case.
 - In a log, a name's control characters, line and paragraph separators and marks that change the
   text's direction are shown as `\u{a}` and the like, so that a name can't forge a line. So are
   U+10FE80 to U+10FEFF, which Stet uses to stand for bytes. `demangle` returns them as they are.
