@@ -32,8 +32,8 @@ An identifier is in the cased form (`Mg_…`) or the caseless form (`mgq_…`). 
 - Spacing, case and Unicode spelling are part of a name, so `Map<A,B>` and `Map<A, B>` are different.
 - Reserved words are compared exactly for the cased form. For the caseless form, the case of ASCII
   letters is ignored, and that of other letters isn't.
-- A refusal's length counts the padding that the reserved words called for. Its message quotes and
-  escapes the name as a log line does, and its `name` field has the name as it was given.
+- A refusal's length counts the padding that the reserved words called for. Its message shows the
+  whole name, with the escapes that it would have in a log. Its `name` field has no escapes.
 - An identifier with any amount of padding is valid, since some list of reserved words would give it.
 - In a log, an identifier that touches an ASCII letter, digit or underscore is part of a longer
   word, and is left alone. Letters of other alphabets and terminal codes may touch it. The one

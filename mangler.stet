@@ -56,6 +56,40 @@ pub fn mangle(name: Str, reserved: [Text] = []) -> Text {
   identifier
 }
 
+// The name's identifier has `needed` characters, padding included, which is more than `limit`.
+pub data TooLong { name: Text, needed: Int, limit: Int }
+
+pub TooLong is Shown {
+  // The name comes last, so that a log that cuts a long message keeps the numbers.
+  fn text(self) -> Text {
+    "identifier too long (needs {@needed} characters, limit is {@limit}) "
+      + "for the name '{logs.printable(@name)}'"
+  }
+}
+
+// Returns what `mangle` does, unless that has more than `limit` characters. Nothing is cut or
+// hashed to fit, since two names could then share an identifier.
+pub fn mangle_within(name: Str, limit: Int, reserved: [Text] = []) -> Text fails TooLong {
+  spec unlimited = mangle(name, reserved)
+  claim if succeeds { result.size <= limit }
+  claim if unlimited.size <= limit {
+    succeeds and result == unlimited
+  } else {
+    fails TooLong(refusal)
+      and refusal.name == name
+      and refusal.needed == unlimited.size
+      and refusal.limit == limit
+  }
+
+  claim if limit <= 0 { fails }
+  claim never panics
+  claim terminates
+
+  identifier = mangle(name, reserved)
+  if identifier.size > limit { fail TooLong { name, needed: identifier.size, limit } }
+  identifier
+}
+
 // Returns the name that an identifier stands for, or none if `mangle` would never have written it.
 // It doesn't need the reserved words that the identifier was made with.
 pub fn demangle(identifier: Str) -> Text? {
@@ -125,7 +159,7 @@ pub fn demangle_log_bytes(log: [u8]) -> List<u8> {
     token = log[start..end]
     prove name_in(token, 0, token.size) == name_in(log, start, end)
     proof has_no_start(log, start + 1, end)
-    if name_of(token) is some(name) { logs.write_name(edit out, name) } else { out.extend(token) }
+    if name_of(token) is some(name) { out.extend(logs.printable(name)) } else { out.extend(token) }
     start = end
   }
 

@@ -121,8 +121,8 @@ fn terminal_code_end(log: [u8], start: Size) -> Size? {
 
 // Anyone who can get text into a log can make up an identifier. So a character that could forge a
 // line or control a terminal is shown by its code point, as in `\u{a}`.
-pub fn write_name(edit out: List<u8>, name: Str) {
-  claim out == old out + shown(name)
+pub fn printable(name: Str) -> Text {
+  claim result == shown(name)
 
   var text = ""
   for char in name.chars {
@@ -135,7 +135,7 @@ pub fn write_name(edit out: List<u8>, name: Str) {
     }
   }
 
-  out.extend(text)
+  text
 }
 
 // How a name appears in a log.

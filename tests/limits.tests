@@ -1,0 +1,39 @@
+import mangler { TooLong, mangle, mangle_within }
+
+fn refusal(name: Str, limit: Int, reserved: [Text] = []) -> TooLong? {
+  _ = mangle_within(name, limit, reserved) catch too_long { return too_long }
+  none
+}
+
+test "an identifier that's as long as the limit fits, and a longer one is refused" {
+  name = "shop.Map<Text, List<Text>>"
+  expect mangle_within(name, each(31, 32, Int.max_value())) == "Mg_4shopD3MapL4TextC4ListLRdGGE"
+  expect refusal(name, 30) == TooLong { name, needed: 31, limit: 30 }
+}
+
+test "a limit of zero or less refuses even the empty name" {
+  limit = each(0, -1, Int.min_value())
+  expect refusal("", limit) == TooLong { name: "", needed: 4, limit }
+}
+
+test "padding counts toward the limit" {
+  expect mangle_within("a", 7, ["Mg_1aE"]) == "Mg_1aXE"
+  expect refusal("a", 6, ["Mg_1aE"]) == TooLong { name: "a", needed: 7, limit: 6 }
+}
+
+test "any name fits its own identifier's length, and no less" (name: Text) {
+  identifier = mangle(name)
+  limit = identifier.size - 1
+  expect mangle_within(name, identifier.size) == identifier
+  expect refusal(name, limit) == TooLong { name, needed: identifier.size, limit }
+}
+
+test "a refusal's message has the name, the length and the limit" {
+  expect refusal("shop.Café", 12).map(too_long => "{too_long}")
+    == "identifier too long (needs 18 characters, limit is 12) for the name 'shop.Café'"
+}
+
+test "a name can't forge a line in a refusal's message, and is exact in its field" {
+  too_long = refusal("a\nb", 3) else panic("it needs 10")
+  expect too_long.name == "a\nb" and "{too_long}".ends_with(`'a\u{a}b'`)
+}
