@@ -15,7 +15,7 @@ import ./src/logs { can_start_identifier, word_end }
 // The identifier is never one of `reserved`, which are compared exactly.
 pub fn mangle(name: Str, reserved: [Text] = []) -> Text {
   claim demangle(result) == name
-  claim format.is_legal(result) and not reserved.has(result)
+  claim format.is_legal(result, :cased) and not reserved.has(result)
   claim name.size <= 100 * result.size
   claim never panics
   claim terminates
@@ -94,7 +94,7 @@ pub fn mangle_within(name: Str, limit: Int, reserved: [Text] = []) -> Text fails
 // It doesn't need the reserved words that the identifier was made with.
 pub fn demangle(identifier: Str) -> Text? {
   claim if result is some(name) {
-    is_padded(identifier, encoder.encode(name)) and format.is_legal(identifier)
+    is_padded(identifier, encoder.encode(name)) and format.is_legal(identifier, :cased)
   }
 
   claim if result is not none { identifier.starts_with(format.prefix) }

@@ -109,7 +109,7 @@ fn doubling_identifier(levels: Int) -> Text {
   var identifier = "Mg_4PairL" + "RaL".repeat(levels - 1) + "3Int"
   for level in 1..=levels {
     identifier.add("KR")
-    numerals.write(edit identifier, level)
+    numerals.write(edit identifier, level, :cased)
     identifier.add("G")
   }
 

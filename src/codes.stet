@@ -15,7 +15,7 @@ pub spec fn spelling(code: Code) -> [u8] {
   match code {
     :word(word) => words.spelling(word)
     :mark(mark) => [mark.code]
-    :reference(number) => [format.reference_code] + numerals.spelling(number)
+    :reference(number) => [format.reference_code] + numerals.spelling(number, :cased)
   }
 }
 

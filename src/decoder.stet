@@ -80,7 +80,7 @@ fn Decoder.read_code(edit self, edit input: Scanner, max_size: Int) -> Bool {
   code = input.rest[0]
   if code == format.reference_code {
     _ = input.next()
-    number = numerals.read(edit input) else return false
+    number = numerals.read(edit input, :cased) else return false
     piece = @pieces.get(number) else return false
     if @name.size + piece.end - piece.start > max_size { return false }
     if not @can_start_word() { return false }

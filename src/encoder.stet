@@ -30,7 +30,7 @@ type Encoder {
 
 // Returns the identifier without its padding and its end code.
 pub fn encode(name: Str) -> Text {
-  claim is_legal(result)
+  claim is_legal(result, :cased)
   claim codes.stands_for(result, name)
   claim result.size <= format.prefix.size + codes.full_size(name)
   claim never panics
@@ -205,16 +205,16 @@ fn Encoder.end_piece(edit self, start: Start, text: Id) {
 // Returns whether it swapped all that follows `start` for a reference.
 fn try_reference(edit out: Text, start: Size, number: Size, covered: Size) -> Bool {
   spec swapped = (old out).bytes[..start] + codes.spelling(:reference(number))
-  proved require start <= out.size and is_legal(out)
+  proved require start <= out.size and is_legal(out, :cased)
   claim if result { out.size < old out.size } else { out == old out }
   claim result == (swapped.size < old out.size and covered <= 100 * swapped.size)
   claim if result { out == swapped }
-  claim if is_legal(old out) and start > 0 { is_legal(out) }
+  claim if is_legal(old out, :cased) and start > 0 { is_legal(out, :cased) }
 
-  new_size = start + 1 + numerals.size(number)
+  new_size = start + 1 + numerals.size(number, :cased)
   if new_size >= out.size or covered > new_size * format.max_growth { return false }
   out.truncate(start)
   out.push(format.reference_code)
-  numerals.write(edit out, number)
+  numerals.write(edit out, number, :cased)
   true
 }

@@ -5,6 +5,10 @@
 // number when it ends, so `a.B<C>` numbers `a`, `B`, `a.B`, `C` and `a.B<C>` from 0 to 4. A
 // reference stands for the piece with its number, and gets no number of its own.
 
+// A cased identifier has letters of both cases, which have to be kept. A caseless one is written
+// with no capitals, and means the same whatever the target does to its case.
+pub type Form = cased | caseless
+
 // It's long enough that a word in a log is unlikely to be a valid identifier by chance.
 pub const prefix = "Mg_"
 
@@ -34,9 +38,10 @@ pub table Mark | spelling: Str | code: Ascii {
 pub const mark_starts = ascii_set(".<>,")
 
 // What every target accepts. C++ and GLSL reserve identifiers with two underscores in a row.
-pub spec fn is_legal(text: [u8]) -> Bool {
+pub spec fn is_legal(text: [u8], form: Form) -> Bool {
   text.size > 0
     and text[0] is 'a'..='z' | 'A'..='Z'
     and (every byte in text { byte is 'a'..='z' | 'A'..='Z' | '0'..='9' | '_' })
     and (every at in 1..text.size { text[at - 1] != '_' or text[at] != '_' })
+    and (form == :cased or every byte in text { byte is not 'A'..='Z' })
 }

@@ -35,13 +35,13 @@ spec fn spelled(chars: [Char], has_escapes: Bool, is_first: Bool) -> [u8] {
 
 spec fn char_spelling(char: Char, has_escapes: Bool, is_first: Bool) -> [u8] {
   is_kept = not has_escapes or char is 'a'..='z' | 'A'..='Z' or (char is '0'..='9' and not is_first)
-  if is_kept { "{char}" } else { ['_'] + numerals.spelling(Int(char)) }
+  if is_kept { "{char}" } else { ['_'] + numerals.spelling(Int(char), :cased) }
 }
 
 pub fn write(edit out: Text, word: Str) {
   require not word.is_empty()
   claim out == old out + spelling(word)
-  claim if is_legal(old out) { is_legal(out) }
+  claim if is_legal(old out, :cased) { is_legal(out, :cased) }
 
   if is_plain(word) {
     // A plain word is copied as it is, so it must have no two underscores in a row.
@@ -69,7 +69,7 @@ fn is_plain(word: Str) -> Bool {
 fn write_escaped(edit out: Text, word: Str) {
   spec chars = word.chars.remaining()
   claim out == old out + ['U'] + decimal(chars.size) + spelled(chars, true, true)
-  claim if is_legal(old out) { is_legal(out) }
+  claim if is_legal(old out, :cased) { is_legal(out, :cased) }
 
   out.push('U')
   out.add_int(word.char_count())
@@ -84,7 +84,7 @@ fn write_escaped(edit out: Text, word: Str) {
       out.push_char(char)
     } else {
       out.push('_')
-      numerals.write(edit out, Int(char))
+      numerals.write(edit out, Int(char), :cased)
     }
 
     is_first = false
@@ -170,5 +170,5 @@ fn read_char(edit input: Scanner, has_escapes: Bool) -> Char? {
 
   char = try input.next()
   if not has_escapes or char != '_' { return char }
-  Char.of(try u32.of(try numerals.read(edit input)))
+  Char.of(try u32.of(try numerals.read(edit input, :cased)))
 }

@@ -41,6 +41,6 @@ test "a word that's cut short or has an impossible length is refused" {
 
 test "an escape has to be a character" {
   var text = "U1_"
-  numerals.write(edit text, each(0xd800, 0xdfff, 0x11_0000, 1 << 32))
+  numerals.write(edit text, each(0xd800, 0xdfff, 0x11_0000, 1 << 32), :cased)
   expect read_from(text) is none
 }

@@ -62,7 +62,7 @@ spec fn Encoder.meaning(self) -> Meaning { meaning(@codes) }
 
 spec fn Encoder.is_written(self) -> Bool {
   @progress().is_valid()
-    and is_legal(@out)
+    and is_legal(@out, :cased)
     and @out == format.prefix.bytes + spelled(@codes)
     and @covered == @meaning().name.size
     and @covered <= @out.size * format.max_growth
