@@ -13,7 +13,7 @@ pub spec fn spelling(code: Code) -> [u8] {
   claim result.size > 0 and result[0] != format.padding_code and result[0] != format.end_code
 
   match code {
-    :word(word) => words.spelling(word)
+    :word(word) => words.spelling(word, :cased)
     :mark(mark) => [mark.code]
     :reference(number) => [format.reference_code] + numerals.spelling(number, :cased)
   }
@@ -137,6 +137,6 @@ pub spec fn full_size(name: Str) -> Int {
   if end == 0 {
     1 + full_size(name[1..])
   } else {
-    words.spelling(name[..end]).size + full_size(name[end..])
+    words.spelling(name[..end], :cased).size + full_size(name[end..])
   }
 }

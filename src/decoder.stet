@@ -90,7 +90,7 @@ fn Decoder.read_code(edit self, edit input: Scanner, max_size: Int) -> Bool {
     _ = input.next()
     @add_mark(mark)
   } else {
-    word = words.read(edit input) else return false
+    word = words.read(edit input, :cased) else return false
     if not @can_start_word() or word.bytes.find_in(format.mark_starts) is not none { return false }
     @add_word(word)
   }

@@ -82,11 +82,11 @@ fn Encoder.add_word(edit self, word: Str) {
   proved require @is_valid() and codes.is_word(word) and @covered + word.size <= Size.max_items()
   proved require @meaning().can_start_word()
   claim @is_valid() and @meaning().name == (old self).meaning().name + word.bytes
-  claim @out.size <= old @out.size + words.spelling(word).size
+  claim @out.size <= old @out.size + words.spelling(word, :cased).size
   claim never panics
 
   start = @here()
-  words.write(edit @out, word)
+  words.write(edit @out, word, :cased)
   @covered += word.size
   @codes = proof_only(@codes + [:word(copy word)])
   prove @meaning() == (old self).meaning().with_word(word)

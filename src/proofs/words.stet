@@ -14,8 +14,8 @@ pub proof fn joins_back(word: Str) {
   }
 }
 
-proof fn plain_is_joined(chars: [Char], is_first: Bool) {
-  claim spelled(chars, false, is_first) == joined(chars)
+proof fn plain_is_joined(chars: [Char], form: Form, is_first: Bool) {
+  claim spelled(chars, form, false, is_first) == joined(chars)
 }
 
 proof fn ascii_counts(word: [u8]) {
@@ -24,19 +24,20 @@ proof fn ascii_counts(word: [u8]) {
 }
 
 // A word's length can be read, since no digit follows it.
-proof fn has_length(word: Str, text: [u8]) {
-  require word.size > 0, text.starts_with(spelling(word))
+proof fn has_length(word: Str, form: Form, text: [u8]) {
+  require word.size > 0, text.starts_with(spelling(word, form))
 
-  spec has_escapes = not is_plain(word)
-  spec start = Int(has_escapes)
+  spec has_u = form == :cased and not is_plain(word)
+  spec has_escapes = form == :caseless or has_u
+  spec start = Int(has_u)
   spec length = decimal(word.char_count())
-  spec body = spelled(word.chars.remaining(), has_escapes, true)
-  claim spelling(word) == (if has_escapes { "U" } else { "" }) + length + body
-  claim text.starts_with("U") == has_escapes
+  spec body = spelled(word.chars.remaining(), form, has_escapes, true)
+  claim spelling(word, form) == (if has_u { "U" } else { "" }) + length + body
+  claim text.starts_with("U") == has_u
   claim text[start..].skip(0, digits) == length.size
 
   joins_back(word)
-  plain_is_joined(word.chars.remaining(), true)
+  plain_is_joined(word.chars.remaining(), form, true)
   if not has_escapes { ascii_counts(word) }
   number_reads_back(word.char_count(), 0)
   prove body.size > 0 and body[0] is not '0'..='9'
