@@ -11,49 +11,68 @@ import ./src/encoder
 import ./src/format
 import ./src/logs { can_start_identifier, word_end }
 
+// `:cased` is for a target that keeps an identifier's case and tells `A` from `a`, and `:caseless`
+// is for one that doesn't.
+pub type Form = format.Form
+
 // Returns the identifier for a name. Any text is a name, and it's kept exactly, spaces included.
-// The identifier is never one of `reserved`, which are compared exactly.
-pub fn mangle(name: Str, reserved: [Text] = []) -> Text {
+// The identifier is never one of `reserved`. Those are compared exactly for the cased form, and
+// without regard to the case of ASCII letters for the caseless one.
+pub fn mangle(name: Str, reserved: [Text] = [], form: Form = :cased) -> Text {
+  spec end_code = format.end_code(form)
   claim demangle(result) == name
-  claim format.is_legal(result, :cased) and not reserved.has(result)
+  claim format.is_legal(result, form) and result.bytes.last() != '_'
+  claim not reserved.has(result) and not is_reserved(result, reserved, form)
+  claim result.starts_with(format.prefix(form))
   claim name.size <= 100 * result.size
   claim never panics
   claim terminates
 
   // The first law in proved.stet relies on this, since `demangle` could run out of memory.
-  claim decoder.decode(result) returns _ and decoder.decode(result) == name
+  claim decoder.decode(result, form) returns _ and decoder.decode(result, form) == name
 
   // References never make it longer.
-  claim if reserved.is_empty() { result.size <= "Mg_E".size + full_size(name) }
-
-  // It has no more padding than it needs.
-  claim is_padded(result, encoder.encode(name))
-  claim every size in encoder.encode(name).size..result.size - 1 {
-    is_reserved(result.bytes[..size] + [format.end_code], reserved)
+  claim if reserved.is_empty() {
+    result.size <= format.prefix(form).size + full_size(name, form) + 1
   }
 
-  start = encoder.encode(name)
-  var ending = Text.of([format.end_code]), identifier = start + ending
-  while reserved.has(identifier) {
-    invariant is_ending(ending) and identifier == start + ending
+  // It has no more padding than it needs.
+  claim is_padded(result, encoder.encode(name, form), form)
+  claim every size in encoder.encode(name, form).size..result.size - 1 {
+    is_reserved(result.bytes[..size] + [end_code], reserved, form)
+  }
+
+  start = encoder.encode(name, form)
+  var ending = Text.of([format.end_code(form)]), identifier = start + ending
+  while clashes(identifier, reserved, form) {
+    invariant is_ending(ending, form) and identifier == start + ending
     invariant every size in start.size..identifier.size - 1 {
-      is_reserved(identifier.bytes[..size] + [format.end_code], reserved)
+      is_reserved(identifier.bytes[..size] + [end_code], reserved, form)
     }
 
     decreases reserved.count(word => word.size >= identifier.size)
 
-    ending = Text.of([format.padding_code]) + ending
+    ending = Text.of([format.padding_code(form)]) + ending
     identifier = start + ending
   }
 
   prove every script: Script {
-    if script.stands_for(start, name) { is_written_in(script.codes, identifier) }
+    if script.stands_for(start, name, form) { is_written_in(script.codes, identifier, form) }
   }
 
   // This is proved never to panic. It stays as a last check on the build itself, since two names
   // with one identifier would be linked as one.
-  if decoder.decode(identifier) != name { panic("an identifier decodes to its name") }
+  if decoder.decode(identifier, form) != name { panic("an identifier decodes to its name") }
   identifier
+}
+
+fn clashes(identifier: Text, reserved: [Text], form: Form) -> Bool {
+  claim result == is_reserved(identifier, reserved, form)
+
+  match form {
+    :cased => reserved.has(identifier)
+    :caseless => reserved.any(word => word.bytes.equals_no_case_ascii(identifier))
+  }
 }
 
 // The name's identifier has `needed` characters, padding included, which is more than `limit`.
@@ -69,8 +88,9 @@ pub TooLong is Shown {
 
 // Returns what `mangle` does, unless that has more than `limit` characters. Nothing is cut or
 // hashed to fit, since two names could then share an identifier.
-pub fn mangle_within(name: Str, limit: Int, reserved: [Text] = []) -> Text fails TooLong {
-  spec unlimited = mangle(name, reserved)
+pub fn mangle_within(name: Str, limit: Int, reserved: [Text] = [], form: Form = :cased) -> Text
+    fails TooLong {
+  spec unlimited = mangle(name, reserved, form)
   claim if succeeds { result.size <= limit }
   claim if unlimited.size <= limit {
     succeeds and result == unlimited
@@ -85,43 +105,65 @@ pub fn mangle_within(name: Str, limit: Int, reserved: [Text] = []) -> Text fails
   claim never panics
   claim terminates
 
-  identifier = mangle(name, reserved)
+  identifier = mangle(name, reserved, form)
   if identifier.size > limit { fail TooLong { name, needed: identifier.size, limit } }
   identifier
 }
 
-// Returns the name that an identifier stands for, or none if `mangle` would never have written it.
-// It doesn't need the reserved words that the identifier was made with.
+// Returns the name that an identifier of either form stands for, or none if `mangle` would never
+// have written it. A caseless identifier's letters may have been changed to any case. It doesn't
+// need the reserved words that the identifier was made with.
 pub fn demangle(identifier: Str) -> Text? {
   claim if result is some(name) {
-    is_padded(identifier, encoder.encode(name)) and format.is_legal(identifier, :cased)
+    format.form_of(identifier) is some(form)
+      and is_padded(as_written(identifier, form), encoder.encode(name, form), form)
+      and format.is_legal(as_written(identifier, form), form)
   }
 
-  claim if result is not none { identifier.starts_with(format.prefix) }
   claim if result is some(name) { name.size <= 100 * identifier.size }
   claim never panics
   claim terminates
 
-  name = try decoder.decode(identifier)
+  match try format.form_of(identifier) {
+    :cased => demangle_exactly(identifier, :cased)
+    :caseless => demangle_exactly(identifier.lower_ascii(), :caseless)
+  }
+}
+
+// Accepts an identifier only in the case that `mangle` writes it in.
+fn demangle_exactly(identifier: Str, form: Form) -> Text? {
+  claim if result is some(name) {
+    is_padded(identifier, encoder.encode(name, form), form) and format.is_legal(identifier, form)
+  }
+
+  claim if result is some(name) { name.size <= 100 * identifier.size }
+
+  name = try decoder.decode(identifier, form)
 
   // This refuses every other spelling of the name, such as a length of 02 or a needless escape.
-  ending = try identifier.strip_prefix(encoder.encode(name))
-  if is_ending(ending) { name } else { none }
+  ending = try identifier.strip_prefix(encoder.encode(name, form))
+  if is_ending(ending, form) { name } else { none }
 }
 
-spec fn is_padded(identifier: [u8], start: [u8]) -> Bool {
+// Undoes what a target may have done to the case of an identifier or a reserved word.
+spec fn as_written(text: [u8], form: Form) -> [u8] {
+  if form == :caseless { text.lower_ascii() } else { text }
+}
+
+spec fn is_padded(identifier: [u8], start: [u8], form: Form) -> Bool {
   identifier
     == start
-      + repeated_byte(format.padding_code, identifier.size - start.size - 1)
-      + [format.end_code]
+      + repeated_byte(format.padding_code(form), identifier.size - start.size - 1)
+      + [format.end_code(form)]
 }
 
-spec fn is_reserved(text: [u8], reserved: [Text]) -> Bool {
-  any word in reserved { word.bytes == text }
+spec fn is_reserved(text: [u8], reserved: [Text], form: Form) -> Bool {
+  any word in reserved { as_written(word, form) == as_written(text, form) }
 }
 
-fn is_ending(text: [u8]) -> Bool {
-  text.last() == format.end_code and text[..text.size - 1].all(code => code == format.padding_code)
+fn is_ending(text: [u8], form: Form) -> Bool {
+  text.last() == format.end_code(form)
+    and text[..text.size - 1].all(code => code == format.padding_code(form))
 }
 
 // Returns the log with each identifier replaced by its name. An identifier counts only if it's
@@ -183,7 +225,9 @@ spec fn readable(log: [u8], at: Int) -> [u8] {
 // What `demangle` makes of a part of the log.
 spec fn name_in(log: [u8], start: Int, end: Int) -> Text? {
   require 0 <= start <= end <= log.size
-  claim if result is not none { end > start and log[start..end].starts_with(format.prefix) }
+  claim if result is not none {
+    end > start and log[start..end].starts_with(format.prefix(:cased))
+  }
 
   if end - start > Size.max_items() { return none }
   word = try log[start..end].utf8()
@@ -195,5 +239,5 @@ fn name_of(token: [u8]) -> Text? {
   claim result == name_in(token, 0, token.size)
 
   // Few tokens have the prefix, so this saves checking that the rest are UTF-8.
-  if token.starts_with(format.prefix) { demangle(try token.utf8()) } else { none }
+  if token.starts_with(format.prefix(:cased)) { demangle(try token.utf8()) } else { none }
 }

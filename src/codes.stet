@@ -3,27 +3,29 @@
 // The decoder is proved to give any valid codes this meaning, and the encoder to write valid codes
 // that mean the name. The round trip follows from those two.
 
-import ./format { Mark }
+import ./format { Form, Mark }
 import ./numerals
 import ./words
 
 pub type Code = word(Text) | mark(Mark) | reference(Size)
 
-pub spec fn spelling(code: Code) -> [u8] {
-  claim result.size > 0 and result[0] != format.padding_code and result[0] != format.end_code
+pub spec fn spelling(code: Code, form: Form) -> [u8] {
+  claim result.size > 0
+    and result[0] != format.padding_code(form)
+    and result[0] != format.end_code(form)
 
   match code {
-    :word(word) => words.spelling(word, :cased)
-    :mark(mark) => [mark.code]
-    :reference(number) => [format.reference_code] + numerals.spelling(number, :cased)
+    :word(word) => words.spelling(word, form)
+    :mark(mark) => [format.mark_code(mark, form)]
+    :reference(number) => [format.reference_code(form)] + numerals.spelling(number, form)
   }
 }
 
-pub spec fn spelled(codes: [Code]) -> [u8] {
+pub spec fn spelled(codes: [Code], form: Form) -> [u8] {
   claim result.size >= codes.size
 
   code = codes.last() else return []
-  spelled(codes[..codes.size - 1]) + spelling(code)
+  spelled(codes[..codes.size - 1], form) + spelling(code, form)
 }
 
 pub spec data Piece { text: List<u8>, is_word: Bool }
@@ -106,37 +108,37 @@ pub spec fn part(name: [u8], start: Int, end: Int) -> [u8] {
 pub spec data Script { codes: List<Code> }
 
 // Whether these are an identifier's codes, and a decoder has to accept them.
-pub spec fn is_written_in(codes: [Code], identifier: [u8]) -> Bool {
-  start = format.prefix.bytes + spelled(codes)
+pub spec fn is_written_in(codes: [Code], identifier: [u8], form: Form) -> Bool {
+  start = format.prefix(form).bytes + spelled(codes, form)
   identifier.starts_with(start)
     and (identifier.get(start.size) is some(next)
-      and (next == format.padding_code or next == format.end_code))
+      and (next == format.padding_code(form) or next == format.end_code(form)))
     and meaning(codes).is_valid
     and meaning(codes).name.size <= identifier.size * format.max_growth
 }
 
 // Whether this is the start of an identifier for the name, with only its ending left to add.
-pub spec fn stands_for(start: [u8], name: [u8]) -> Bool {
-  any script: Script { script.stands_for(start, name) }
+pub spec fn stands_for(start: [u8], name: [u8], form: Form) -> Bool {
+  any script: Script { script.stands_for(start, name, form) }
 }
 
-pub spec fn Script.stands_for(self, start: [u8], name: [u8]) -> Bool {
-  start == format.prefix.bytes + spelled(@codes)
+pub spec fn Script.stands_for(self, start: [u8], name: [u8], form: Form) -> Bool {
+  start == format.prefix(form).bytes + spelled(@codes, form)
     and meaning(@codes).is_valid
     and meaning(@codes).name == name
     and name.size <= start.size * format.max_growth
 }
 
 // How many bytes a name's codes would take with no references.
-pub spec fn full_size(name: Str) -> Int {
+pub spec fn full_size(name: Str, form: Form) -> Int {
   decreases name.size
 
   if name.is_empty() { return 0 }
-  if name.starts_with(", ") { return 1 + full_size(name[2..]) }
+  if name.starts_with(", ") { return 1 + full_size(name[2..], form) }
   end = name.bytes.find_in(format.mark_starts) else name.size
   if end == 0 {
-    1 + full_size(name[1..])
+    1 + full_size(name[1..], form)
   } else {
-    words.spelling(name[..end], :cased).size + full_size(name[end..])
+    words.spelling(name[..end], form).size + full_size(name[end..], form)
   }
 }

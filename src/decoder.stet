@@ -4,7 +4,7 @@ part proofs/decoder
 
 import scan { Scanner }
 import ./codes { Code, Meaning, Script, meaning }
-import ./format { Mark }
+import ./format { Form, Mark }
 import ./numerals
 import ./words
 
@@ -25,9 +25,9 @@ type Decoder {
 // That takes memory for each different piece. So three kinds of forgery are refused here, which
 // could each have it spell out all that a reference stands for: a word with marks hidden in it, a
 // reference to several words in the middle of a path, and a word that runs on from the last.
-pub fn decode(identifier: Str) -> Text? {
+pub fn decode(identifier: Str, form: Form) -> Text? {
   claim every script: Script {
-    if codes.is_written_in(script.codes, identifier) {
+    if codes.is_written_in(script.codes, identifier, form) {
       result is some(name) and name == meaning(script.codes).name
     }
   }
@@ -35,62 +35,62 @@ pub fn decode(identifier: Str) -> Text? {
   claim never panics
 
   max_size = identifier.size * format.max_growth
-  var input = scan.new(try identifier.strip_prefix(format.prefix)), decoder = Decoder {}
+  var input = scan.new(try identifier.strip_prefix(format.prefix(form))), decoder = Decoder {}
   spec var count = 0
   loop {
     // This holds for any input, however damaged, and is why no slice of the name can panic.
     invariant decoder.is_in_bounds()
     invariant every script: Script {
-      if codes.is_written_in(script.codes, identifier) {
-        has_read(script.codes, count, identifier, input.rest, decoder.meaning())
+      if codes.is_written_in(script.codes, identifier, form) {
+        has_read(script.codes, count, identifier, form, input.rest, decoder.meaning())
       }
     }
 
     decreases input.remaining()
 
     prove every script: Script {
-      if codes.is_written_in(script.codes, identifier) {
-        can_go_on(script.codes, count, identifier, input.rest, decoder.meaning())
+      if codes.is_written_in(script.codes, identifier, form) {
+        can_go_on(script.codes, count, identifier, form, input.rest, decoder.meaning())
       }
     } by {
-      goes_on(script.codes, count, identifier, input.rest, decoder.meaning())
+      goes_on(script.codes, count, identifier, form, input.rest, decoder.meaning())
     }
 
     code = try input.peek_byte()
-    if code == format.padding_code or code == format.end_code { return decoder.name }
-    if not decoder.read_code(edit input, max_size) { return none }
+    if code == format.padding_code(form) or code == format.end_code(form) { return decoder.name }
+    if not decoder.read_code(edit input, form, max_size) { return none }
     spec count += 1
   }
 }
 
 // Returns false if the next code can't be followed, or would take the name past `max_size`.
-fn Decoder.read_code(edit self, edit input: Scanner, max_size: Int) -> Bool {
+fn Decoder.read_code(edit self, edit input: Scanner, form: Form, max_size: Int) -> Bool {
   proved require @is_in_bounds() and input.rest.size > 0
   claim @is_in_bounds()
   claim if result { input.remaining() < (old input).remaining() }
   claim every code: Code {
     next = (old self).meaning().followed_by(code)
-    if (old input.rest).starts_with(codes.spelling(code))
+    if (old input.rest).starts_with(codes.spelling(code, form))
         and next.is_valid
         and next.name.size <= max_size {
-      result and @meaning() == next and old input.rest == codes.spelling(code) + input.rest
+      result and @meaning() == next and old input.rest == codes.spelling(code, form) + input.rest
     }
   }
 
   code = input.rest[0]
-  if code == format.reference_code {
+  if code == format.reference_code(form) {
     _ = input.next()
-    number = numerals.read(edit input, :cased) else return false
+    number = numerals.read(edit input, form) else return false
     piece = @pieces.get(number) else return false
     if @name.size + piece.end - piece.start > max_size { return false }
     if not @can_start_word() { return false }
     if not piece.is_word and @name.size != @path_start { return false }
     @repeat(piece)
-  } else if Mark.all.first_where(each => each.code == code) is some(mark) {
+  } else if Mark.all.first_where(each => format.mark_code(each, form) == code) is some(mark) {
     _ = input.next()
     @add_mark(mark)
   } else {
-    word = words.read(edit input, :cased) else return false
+    word = words.read(edit input, form) else return false
     if not @can_start_word() or word.bytes.find_in(format.mark_starts) is not none { return false }
     @add_word(word)
   }

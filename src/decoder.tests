@@ -3,19 +3,19 @@ import ./encoder
 // `demangle` would refuse these anyway, but only after the costly work of encoding them.
 
 test "a reference in the middle of a path has to be to a word" {
-  expect decode("Mg_2abD2cdDRaE") == "ab.cd.ab"
-  expect decode("Mg_2abD2cdLRcGE") == "ab.cd<ab.cd>"
-  expect decode("Mg_2abD2cdDRcE") is none
+  expect decode("Mg_2abD2cdDRaE", :cased) == "ab.cd.ab"
+  expect decode("Mg_2abD2cdLRcGE", :cased) == "ab.cd<ab.cd>"
+  expect decode("Mg_2abD2cdDRcE", :cased) is none
 }
 
 test "a word can't hold a mark" {
-  expect decode(each("Mg_3a.bE", "Mg_U3a_BubE", "Mg_1<E", "Mg_1>E", "Mg_1,E")) is none
+  expect decode(each("Mg_3a.bE", "Mg_U3a_BubE", "Mg_1<E", "Mg_1>E", "Mg_1,E"), :cased) is none
 }
 
 test "a word can't run on from the one before it" {
   // Otherwise this would stand for one word of 19,900 characters, each of which needs an escape.
-  expect decode("Mg_U199{"_Ew".repeat(199)}{"Ra".repeat(99)}E") is none
-  expect decode(each("Mg_1a1bE", "Mg_2abRaE", "Mg_2abKRa1cE", "Mg_2abD2cdKRcRaE")) is none
+  expect decode("Mg_U199{"_Ew".repeat(199)}{"Ra".repeat(99)}E", :cased) is none
+  expect decode(each("Mg_1a1bE", "Mg_2abRaE", "Mg_2abKRa1cE", "Mg_2abD2cdKRcRaE"), :cased) is none
 }
 
 // Whatever `decode` accepts is encoded next, and that mustn't take much more room than a valid
@@ -35,8 +35,8 @@ test "no run of codes makes a name whose real identifier is much longer" {
     runs = runs.flat_map(run => steps.map(step => run + step))
     for run in runs {
       identifier = "Mg_{start}{run.repeat(20)}E"
-      name = decode(identifier) else continue
-      expect encoder.encode(name).size <= 3 * identifier.size
+      name = decode(identifier, :cased) else continue
+      expect encoder.encode(name, :cased).size <= 3 * identifier.size
       accepted += 1
     }
   }

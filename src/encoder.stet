@@ -8,7 +8,7 @@ part proofs/encoder
 import scan
 import ./catalog { Catalog, Entry, Id, Joined }
 import ./codes { Code, Meaning, Piece, Script, meaning, spelled }
-import ./format { Mark, is_legal }
+import ./format { Form, Mark, is_legal }
 import ./numerals
 import ./words
 
@@ -19,6 +19,7 @@ type Start { size: Size, piece_count: Size, progress: ProofOnly<Progress> } wher
 type Path { start: Start, text: Id? = none }
 
 type Encoder {
+  form: Form,
   out: Text,
   covered: Size = 0,  // How many bytes of the name `out` stands for.
   piece_count: Size = 0,
@@ -29,23 +30,24 @@ type Encoder {
 }
 
 // Returns the identifier without its padding and its end code.
-pub fn encode(name: Str) -> Text {
-  claim is_legal(result, :cased)
-  claim codes.stands_for(result, name)
-  claim result.size <= format.prefix.size + codes.full_size(name)
+pub fn encode(name: Str, form: Form) -> Text {
+  claim is_legal(result, form)
+  claim codes.stands_for(result, name, form)
+  claim result.size <= format.prefix(form).size + codes.full_size(name, form)
   claim never panics
 
   start = Start {
-    size: format.prefix.size,
+    size: format.prefix(form).size,
     piece_count: 0,
-    progress: proof_only(Progress { codes: [], entries: [] }),
+    progress: proof_only(Progress { form, codes: [], entries: [] }),
   }
 
-  var encoder = Encoder { out: format.prefix, path: Path { start } }, input = scan.new(name)
+  var encoder = Encoder { form, out: format.prefix(form), path: Path { start } }
+  var input = scan.new(name)
   while input.peek_byte() is some(byte) {
     invariant encoder.is_valid() and encoder.meaning().name + input.rest.bytes == name.bytes
-    invariant encoder.out.size + codes.full_size(input.rest)
-      <= format.prefix.size + codes.full_size(name)
+    invariant encoder.out.size + codes.full_size(input.rest, form)
+      <= format.prefix(form).size + codes.full_size(name, form)
     invariant input.rest.is_empty()
       or format.mark_starts.has(input.rest[0])
       or encoder.meaning().can_start_word()
@@ -58,7 +60,7 @@ pub fn encode(name: Str) -> Text {
     }
   }
 
-  prove Script { codes: encoder.codes }.stands_for(encoder.out, name)
+  prove Script { codes: encoder.codes }.stands_for(encoder.out, name, form)
   encoder.out
 }
 
@@ -82,11 +84,11 @@ fn Encoder.add_word(edit self, word: Str) {
   proved require @is_valid() and codes.is_word(word) and @covered + word.size <= Size.max_items()
   proved require @meaning().can_start_word()
   claim @is_valid() and @meaning().name == (old self).meaning().name + word.bytes
-  claim @out.size <= old @out.size + words.spelling(word, :cased).size
+  claim @out.size <= old @out.size + words.spelling(word, @form).size
   claim never panics
 
   start = @here()
-  words.write(edit @out, word, :cased)
+  words.write(edit @out, word, @form)
   @covered += word.size
   @codes = proof_only(@codes + [:word(copy word)])
   prove @meaning() == (old self).meaning().with_word(word)
@@ -109,7 +111,7 @@ fn Encoder.add_mark(edit self, mark: Mark) {
   claim @out.size <= old @out.size + 1
   claim never panics
 
-  @out.push(mark.code)
+  @out.push(format.mark_code(mark, @form))
   @covered += mark.spelling.size
   @codes = proof_only(@codes + [:mark(mark)])
   prove @meaning() == (old self).meaning().with_mark(mark)
@@ -192,7 +194,7 @@ fn Encoder.end_piece(edit self, start: Start, text: Id) {
   claim never panics
 
   number = @catalog.first_number(text)
-  if number < @piece_count and try_reference(edit @out, start.size, number, @covered) {
+  if number < @piece_count and try_reference(edit @out, start.size, number, @covered, @form) {
     // The pieces inside it give up their numbers. They're repeats too, so nothing refers to them.
     @piece_count = start.piece_count
     @codes = proof_only(start.progress.codes + [:reference(number)])
@@ -203,18 +205,18 @@ fn Encoder.end_piece(edit self, start: Start, text: Id) {
 }
 
 // Returns whether it swapped all that follows `start` for a reference.
-fn try_reference(edit out: Text, start: Size, number: Size, covered: Size) -> Bool {
-  spec swapped = (old out).bytes[..start] + codes.spelling(:reference(number))
-  proved require start <= out.size and is_legal(out, :cased)
+fn try_reference(edit out: Text, start: Size, number: Size, covered: Size, form: Form) -> Bool {
+  spec swapped = (old out).bytes[..start] + codes.spelling(:reference(number), form)
+  proved require start <= out.size and is_legal(out, form)
   claim if result { out.size < old out.size } else { out == old out }
   claim result == (swapped.size < old out.size and covered <= 100 * swapped.size)
   claim if result { out == swapped }
-  claim if is_legal(old out, :cased) and start > 0 { is_legal(out, :cased) }
+  claim if is_legal(old out, form) and start > 0 { is_legal(out, form) }
 
-  new_size = start + 1 + numerals.size(number, :cased)
+  new_size = start + 1 + numerals.size(number, form)
   if new_size >= out.size or covered > new_size * format.max_growth { return false }
   out.truncate(start)
-  out.push(format.reference_code)
-  numerals.write(edit out, number, :cased)
+  out.push(format.reference_code(form))
+  numerals.write(edit out, number, form)
   true
 }

@@ -9,17 +9,33 @@
 // with no capitals, and means the same whatever the target does to its case.
 pub type Form = cased | caseless
 
-// It's long enough that a word in a log is unlikely to be a valid identifier by chance.
-pub const prefix = "Mg_"
+// Each is long enough that a word in a log is unlikely to be a valid identifier by chance. They
+// differ even when case is ignored, so a target never confuses the two forms.
+pub table prefix(form: Form) -> Str {
+  :cased    => "Mg_"
+  :caseless => "mgq_"
+}
 
 // A reference is this code and a numeral.
-pub const reference_code: Ascii = 'R'
+pub fn reference_code(form: Form) -> Ascii { in_form('R', form) }
 
 // This goes before the end code, as many times as it takes to avoid the reserved words.
-pub const padding_code: Ascii = 'X'
+pub fn padding_code(form: Form) -> Ascii { in_form('X', form) }
 
 // Only the end of an identifier has this code, so one that's cut short is never valid.
-pub const end_code: Ascii = 'E'
+pub fn end_code(form: Form) -> Ascii { in_form('E', form) }
+
+pub fn mark_code(mark: Mark, form: Form) -> Ascii { in_form(mark.code, form) }
+
+fn in_form(code: Ascii, form: Form) -> Ascii {
+  if form == :caseless { code.lower_ascii() } else { code }
+}
+
+// Returns the form whose prefix starts the text. The caseless form's may be in any case.
+pub fn form_of(text: [u8]) -> Form? {
+  if text.starts_with(prefix(:cased)) { return :cased }
+  if text.starts_with_no_case_ascii(prefix(:caseless)) { :caseless } else { none }
+}
 
 // References can nest, so a line of them could stand for more text than any machine holds. To rule
 // that out, a name is never more than this many times as long as its identifier. It's no limit on

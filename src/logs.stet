@@ -60,10 +60,10 @@ pub spec fn is_between_tokens(log: [u8], at: Int) -> Bool {
   (at == log.size
       or not is_word_byte(log[at])
       or can_start_word(log, at)
-      or (can_start_identifier(log, at) and appears_at(log, format.prefix, at)))
+      or (can_start_identifier(log, at) and appears_at(log, format.prefix(:cased), at)))
     and every start in 0..at {
       every end in at + 1..log.size + 1 {
-        if is_terminal_code(log, start, end) { appears_at(log, format.prefix, end - 1) }
+        if is_terminal_code(log, start, end) { appears_at(log, format.prefix(:cased), end - 1) }
       }
     }
 }
@@ -76,7 +76,7 @@ pub fn token_end(log: [u8], start: Size) -> Size {
   proved require is_between_tokens(log, start)
   claim start < result <= log.size
   claim is_between_tokens(log, result)
-  claim if log[start] == '_' and appears_at(log, format.prefix, start + 1) {
+  claim if log[start] == '_' and appears_at(log, format.prefix(:cased), start + 1) {
     result == start + 1
   } else if is_word_byte(log[start]) {
     result == word_end(log, start)
@@ -84,10 +84,10 @@ pub fn token_end(log: [u8], start: Size) -> Size {
 
   // No identifier starts inside it.
   claim every at in start + 1..result {
-    not (can_start_identifier(log, at) and appears_at(log, format.prefix, at))
+    not (can_start_identifier(log, at) and appears_at(log, format.prefix(:cased), at))
   }
 
-  if log[start] == '_' and log[start + 1..].starts_with(format.prefix) { return start + 1 }
+  if log[start] == '_' and log[start + 1..].starts_with(format.prefix(:cased)) { return start + 1 }
   if legal_bytes.has(log[start]) { return log.skip(start, legal_bytes) }
   terminal_code_end(log, start) else { start + 1 }
 }
@@ -99,7 +99,7 @@ fn terminal_code_end(log: [u8], start: Size) -> Size? {
   claim if result is some(end) { is_terminal_code(log, start, end) }
   claim every end in 0..log.size + 1 {
     if is_terminal_code(log, start, end) {
-      result == end or (result is none and appears_at(log, format.prefix, end - 1))
+      result == end or (result is none and appears_at(log, format.prefix(:cased), end - 1))
     }
   }
 
@@ -116,7 +116,7 @@ fn terminal_code_end(log: [u8], start: Size) -> Size? {
   if not byte.is_letter() and not byte.is_digit() { return none }
 
   // A code that was cut short mustn't take the first letter of an identifier that follows it.
-  if log[last..].starts_with(format.prefix) { none } else { last + 1 }
+  if log[last..].starts_with(format.prefix(:cased)) { none } else { last + 1 }
 }
 
 // Anyone who can get text into a log can make up an identifier. So a character that could forge a

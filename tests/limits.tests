@@ -1,7 +1,7 @@
-import mangler { TooLong, mangle, mangle_within }
+import mangler { Form, TooLong, mangle, mangle_within }
 
-fn refusal(name: Str, limit: Int, reserved: [Text] = []) -> TooLong? {
-  _ = mangle_within(name, limit, reserved) catch too_long { return too_long }
+fn refusal(name: Str, limit: Int, reserved: [Text] = [], form: Form = :cased) -> TooLong? {
+  _ = mangle_within(name, limit, reserved, form) catch too_long { return too_long }
   none
 }
 
@@ -21,11 +21,23 @@ test "padding counts toward the limit" {
   expect refusal("a", 6, ["Mg_1aE"]) == TooLong { name: "a", needed: 7, limit: 6 }
 }
 
-test "any name fits its own identifier's length, and no less" (name: Text) {
-  identifier = mangle(name)
+test "a caseless identifier is given whole or not at all" {
+  name = "shop.OrderLine<shop.Customer, shop.Product>"
+  expect mangle_within(name, 63, form: :caseless) == mangle(name, form: :caseless)
+
+  long = "a".repeat(70)
+  expect mangle(long, form: :caseless).size == 77
+  expect refusal(long, 63, form: :caseless) == TooLong { name: long, needed: 77, limit: 63 }
+
+  expect mangle_within("a", 8, ["MGQ_1AE"], :caseless) == "mgq_1axe"
+  expect refusal("a", 7, ["MGQ_1AE"], :caseless) == TooLong { name: "a", needed: 8, limit: 7 }
+}
+
+test "any name fits its own identifier's length, and no less" (name: Text, form: Form) {
+  identifier = mangle(name, form: form)
   limit = identifier.size - 1
-  expect mangle_within(name, identifier.size) == identifier
-  expect refusal(name, limit) == TooLong { name, needed: identifier.size, limit }
+  expect mangle_within(name, identifier.size, form: form) == identifier
+  expect refusal(name, limit, form: form) == TooLong { name, needed: identifier.size, limit }
 }
 
 test "a refusal's message has the name, the length and the limit" {

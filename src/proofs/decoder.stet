@@ -28,32 +28,54 @@ spec fn texts(pieces: [Piece], name: [u8]) -> [codes.Piece] {
 }
 
 // The first `count` codes mean `so_far`, and `rest` is what follows them in the identifier.
-spec fn has_read(all: [Code], count: Int, identifier: [u8], rest: [u8], so_far: Meaning) -> Bool {
+spec fn has_read(
+  all: [Code],
+  count: Int,
+  identifier: [u8],
+  form: Form,
+  rest: [u8],
+  so_far: Meaning,
+) -> Bool {
   0 <= count <= all.size
     and so_far == meaning(all[..count])
-    and identifier == format.prefix.bytes + codes.spelled(all[..count]) + rest
+    and identifier == format.prefix(form).bytes + codes.spelled(all[..count], form) + rest
 }
 
 // What comes next is the end, or else a code that the decoder accepts.
-spec fn can_go_on(all: [Code], count: Int, identifier: [u8], rest: [u8], so_far: Meaning) -> Bool {
+spec fn can_go_on(
+  all: [Code],
+  count: Int,
+  identifier: [u8],
+  form: Form,
+  rest: [u8],
+  so_far: Meaning,
+) -> Bool {
   byte = rest.first() else return false
-  is_end = byte == format.padding_code or byte == format.end_code
+  is_end = byte == format.padding_code(form) or byte == format.end_code(form)
   code = all.get(count) else return is_end and so_far == meaning(all)
   next = so_far.followed_by(code)
   not is_end
-    and rest.starts_with(codes.spelling(code))
+    and rest.starts_with(codes.spelling(code, form))
     and next.is_valid
     and next.name.size <= identifier.size * format.max_growth
-    and has_read(all, count + 1, identifier, rest[codes.spelling(code).size..], next)
+    and has_read(all, count + 1, identifier, form, rest[codes.spelling(code, form).size..], next)
 }
 
-proof fn goes_on(all: [Code], count: Int, identifier: [u8], rest: [u8], so_far: Meaning) {
-  require codes.is_written_in(all, identifier), has_read(all, count, identifier, rest, so_far)
-  claim can_go_on(all, count, identifier, rest, so_far)
+proof fn goes_on(
+  all: [Code],
+  count: Int,
+  identifier: [u8],
+  form: Form,
+  rest: [u8],
+  so_far: Meaning,
+) {
+  require codes.is_written_in(all, identifier, form),
+    has_read(all, count, identifier, form, rest, so_far)
+  claim can_go_on(all, count, identifier, form, rest, so_far)
 
   if count < all.size {
     starts_are_valid(all, count + 1)
-    spelling_splits(all, count + 1)
+    spelling_splits(all, count + 1, form)
   }
 }
 
@@ -64,9 +86,10 @@ proof fn starts_are_valid(all: [Code], count: Int) {
   if count < all.size { starts_are_valid(all[..all.size - 1], count) }
 }
 
-proof fn spelling_splits(all: [Code], count: Int) {
+proof fn spelling_splits(all: [Code], count: Int, form: Form) {
   require 0 <= count <= all.size
-  claim codes.spelled(all) == codes.spelled(all[..count]) + codes.spelled(all[count..])
+  claim codes.spelled(all, form)
+    == codes.spelled(all[..count], form) + codes.spelled(all[count..], form)
 
-  if count < all.size { spelling_splits(all[..all.size - 1], count) }
+  if count < all.size { spelling_splits(all[..all.size - 1], count, form) }
 }

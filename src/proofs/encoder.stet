@@ -8,7 +8,7 @@
 part of encoder
 
 // The codes that had been written at some moment, and what the catalog held then.
-spec data Progress { codes: List<Code>, entries: List<Entry> }
+spec data Progress { form: Form, codes: List<Code>, entries: List<Entry> }
 
 // The codes are valid, and each piece in the catalog has the number that a decoder gives it.
 spec fn Progress.is_valid(self) -> Bool {
@@ -26,9 +26,10 @@ spec fn Start.starts_path(self) -> Bool { @meaning().path_start == @meaning().na
 // Nothing from before this start has been taken back, so the encoder can return to it.
 spec fn Start.is_before(self, now: Progress) -> Bool {
   @progress.is_valid()
-    and @size == format.prefix.size + spelled(@progress.codes).size
+    and @progress.form == now.form
+    and @size == format.prefix(now.form).size + spelled(@progress.codes, now.form).size
     and @piece_count == @meaning().pieces.size
-    and spelled(@progress.codes).is_prefix_of(spelled(now.codes))
+    and spelled(@progress.codes, now.form).is_prefix_of(spelled(now.codes, now.form))
     and @progress.entries.is_prefix_of(now.entries)
 }
 
@@ -56,14 +57,16 @@ spec fn encloses(paths: [Path], inner: Progress) -> Bool {
     and encloses(paths[..paths.size - 1], path.start.progress)
 }
 
-spec fn Encoder.progress(self) -> Progress { Progress { codes: @codes, entries: @catalog.entries } }
+spec fn Encoder.progress(self) -> Progress {
+  Progress { form: @form, codes: @codes, entries: @catalog.entries }
+}
 
 spec fn Encoder.meaning(self) -> Meaning { meaning(@codes) }
 
 spec fn Encoder.is_written(self) -> Bool {
   @progress().is_valid()
-    and is_legal(@out, :cased)
-    and @out == format.prefix.bytes + spelled(@codes)
+    and is_legal(@out, @form)
+    and @out == format.prefix(@form).bytes + spelled(@codes, @form)
     and @covered == @meaning().name.size
     and @covered <= @out.size * format.max_growth
 }
