@@ -8,7 +8,7 @@ part src/proofs/mangler
 import ./src/codes { Script, full_size, is_written_in }
 import ./src/decoder
 import ./src/encoder
-import ./src/format
+import ./src/format { has_prefix_at }
 import ./src/logs { can_start_identifier, word_end }
 
 // `:cased` is for a target that keeps an identifier's case and tells `A` from `a`, and `:caseless`
@@ -166,9 +166,10 @@ fn is_ending(text: [u8], form: Form) -> Bool {
     and text[..text.size - 1].all(code => code == format.padding_code(form))
 }
 
-// Returns the log with each identifier replaced by its name. An identifier counts only if it's
-// whole and valid, and isn't part of a longer run of ASCII letters, digits and underscores. The run
-// may start with one underscore, as a symbol from Apple's linkers does, which is kept.
+// Returns the log with each identifier of either form replaced by its name. An identifier counts
+// only if it's whole and valid, and isn't part of a longer run of ASCII letters, digits and
+// underscores. The run may start with one underscore, as a symbol from Apple's linkers does, which
+// is kept.
 //
 // None spans two lines, so a long log can be passed a line at a time.
 pub fn demangle_log(log: Str) -> Text {
@@ -225,9 +226,7 @@ spec fn readable(log: [u8], at: Int) -> [u8] {
 // What `demangle` makes of a part of the log.
 spec fn name_in(log: [u8], start: Int, end: Int) -> Text? {
   require 0 <= start <= end <= log.size
-  claim if result is not none {
-    end > start and log[start..end].starts_with(format.prefix(:cased))
-  }
+  claim if result is not none { end > start and has_prefix_at(log[start..end], 0) }
 
   if end - start > Size.max_items() { return none }
   word = try log[start..end].utf8()
@@ -238,6 +237,6 @@ spec fn name_in(log: [u8], start: Int, end: Int) -> Text? {
 fn name_of(token: [u8]) -> Text? {
   claim result == name_in(token, 0, token.size)
 
-  // Few tokens have the prefix, so this saves checking that the rest are UTF-8.
-  if token.starts_with(format.prefix(:cased)) { demangle(try token.utf8()) } else { none }
+  // Few tokens have a prefix, so this saves checking that the rest are UTF-8.
+  if format.form_of(token) is not none { demangle(try token.utf8()) } else { none }
 }

@@ -69,6 +69,7 @@ pub proof fn one_underscore_is_kept(symbol: Str) {
 pub proof fn any_other_word_is_left_alone(word: [u8]) {
   require every byte in word { byte is 'a'..='z' | 'A'..='Z' | '0'..='9' | '_' }
   require not word.starts_with("Mg_") and not word.starts_with("_Mg_")
+  require not word.starts_with_no_case_ascii("mgq_") and not word.starts_with_no_case_ascii("_mgq_")
   claim demangle_log_bytes(word) == word
 
   mangler.has_no_start(word, 0, word.size)

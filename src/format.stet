@@ -33,8 +33,19 @@ fn in_form(code: Ascii, form: Form) -> Ascii {
 
 // Returns the form whose prefix starts the text. The caseless form's may be in any case.
 pub fn form_of(text: [u8]) -> Form? {
+  claim (result is not none) == has_prefix_at(text, 0)
+
   if text.starts_with(prefix(:cased)) { return :cased }
   if text.starts_with_no_case_ascii(prefix(:caseless)) { :caseless } else { none }
+}
+
+pub spec fn has_prefix_at(text: [u8], at: Int) -> Bool {
+  appears_at(text, "Mg_", at)
+    or (0 <= at <= text.size - 4
+      and text[at] is 'm' | 'M'
+      and text[at + 1] is 'g' | 'G'
+      and text[at + 2] is 'q' | 'Q'
+      and text[at + 3] == '_')
 }
 
 // References can nest, so a line of them could stand for more text than any machine holds. To rule

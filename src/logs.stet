@@ -1,6 +1,6 @@
 // Finds where an identifier could be in a log, and writes a name in its place.
 
-import ./format
+import ./format { has_prefix_at }
 import ./words { legal_bytes }
 
 const escape: u8 = 0x1b
@@ -52,7 +52,7 @@ pub spec fn is_terminal_code(log: [u8], start: Int, end: Int) -> Bool {
     }
 }
 
-// The scan isn't in the middle of a word, unless it has passed just the underscore before `Mg_`.
+// The scan isn't in the middle of a word, unless it has passed just the underscore before a prefix.
 // Nor is it in a terminal code that an identifier could follow.
 pub spec fn is_between_tokens(log: [u8], at: Int) -> Bool {
   require 0 <= at <= log.size
@@ -60,23 +60,24 @@ pub spec fn is_between_tokens(log: [u8], at: Int) -> Bool {
   (at == log.size
       or not is_word_byte(log[at])
       or can_start_word(log, at)
-      or (can_start_identifier(log, at) and appears_at(log, format.prefix(:cased), at)))
+      or (can_start_identifier(log, at) and has_prefix_at(log, at)))
     and every start in 0..at {
       every end in at + 1..log.size + 1 {
-        if is_terminal_code(log, start, end) { appears_at(log, format.prefix(:cased), end - 1) }
+        if is_terminal_code(log, start, end) { has_prefix_at(log, end - 1) }
       }
     }
 }
 
 // Returns the end of the token that starts at `start`. That's a whole run of letters, digits and
-// underscores, or a terminal code, or else one byte. But if a run starts with `_Mg_`, its
-// underscore is a token of its own, since Apple's linkers put one in front of every symbol.
+// underscores, or a terminal code, or else one byte. But if a run starts with an underscore and a
+// prefix, as in `_Mg_`, the underscore is a token of its own, since Apple's linkers put one in
+// front of every symbol.
 pub fn token_end(log: [u8], start: Size) -> Size {
   require start < log.size
   proved require is_between_tokens(log, start)
   claim start < result <= log.size
   claim is_between_tokens(log, result)
-  claim if log[start] == '_' and appears_at(log, format.prefix(:cased), start + 1) {
+  claim if log[start] == '_' and has_prefix_at(log, start + 1) {
     result == start + 1
   } else if is_word_byte(log[start]) {
     result == word_end(log, start)
@@ -84,10 +85,10 @@ pub fn token_end(log: [u8], start: Size) -> Size {
 
   // No identifier starts inside it.
   claim every at in start + 1..result {
-    not (can_start_identifier(log, at) and appears_at(log, format.prefix(:cased), at))
+    not (can_start_identifier(log, at) and has_prefix_at(log, at))
   }
 
-  if log[start] == '_' and log[start + 1..].starts_with(format.prefix(:cased)) { return start + 1 }
+  if log[start] == '_' and format.form_of(log[start + 1..]) is not none { return start + 1 }
   if legal_bytes.has(log[start]) { return log.skip(start, legal_bytes) }
   terminal_code_end(log, start) else { start + 1 }
 }
@@ -99,7 +100,7 @@ fn terminal_code_end(log: [u8], start: Size) -> Size? {
   claim if result is some(end) { is_terminal_code(log, start, end) }
   claim every end in 0..log.size + 1 {
     if is_terminal_code(log, start, end) {
-      result == end or (result is none and appears_at(log, format.prefix(:cased), end - 1))
+      result == end or (result is none and has_prefix_at(log, end - 1))
     }
   }
 
@@ -116,7 +117,7 @@ fn terminal_code_end(log: [u8], start: Size) -> Size? {
   if not byte.is_letter() and not byte.is_digit() { return none }
 
   // A code that was cut short mustn't take the first letter of an identifier that follows it.
-  if log[last..].starts_with(format.prefix(:cased)) { none } else { last + 1 }
+  if format.form_of(log[last..]) is not none { none } else { last + 1 }
 }
 
 // Anyone who can get text into a log can make up an identifier. So a character that could forge a

@@ -1,4 +1,4 @@
-import mangler { demangle_log, demangle_log_bytes, mangle }
+import mangler { Form, demangle_log, demangle_log_bytes, mangle }
 
 test "every identifier in a log is made readable" {
   log = "a.c:3: undefined `Mg_4shopD3MapL4TextC4ListLRdGGE'\r\n  in Mg_4mainXE(Mg_U4caf_IzE*)\n"
@@ -94,10 +94,11 @@ table is_escaped(code_point: Int) -> Bool {
 
 // The claims take the unsafe characters from std, so they'd still hold if it chose others.
 test "just the unsafe characters are escaped, and none grows more than six times" {
+  form = each(Form.all)
   for code_point in 0..0x11_0000 {
     char = Char.of(u32(code_point)) else continue
     name = "{char}"
-    shown = demangle_log(mangle(name))
+    shown = demangle_log(mangle(name, form: form))
     expect shown == if is_escaped(code_point) { "\\u\{{code_point.to_radix(16, 1)}}" } else { name }
     expect shown.size <= 6 * name.size
   }
@@ -160,4 +161,58 @@ test "behind an underscore, a name has the same escapes and is decoded just once
   expect_becomes("_Mg_U3a_kbE", `_a\u{a}b`)
   expect_becomes("Mg_7_Mg_1aEE _Mg_7_Mg_1aEE", "_Mg_1aE __Mg_1aE")
   expect_becomes("_Mg_6Mg_1aEE", "_Mg_1aE")
+}
+
+fn caseless(name: Str) -> Text { mangle(name, form: :caseless) }
+
+fn capitals(name: Str) -> Text { caseless(name).upper_ascii() }
+
+test "a log may mix the forms, and have a caseless identifier in any case" {
+  expect_becomes(
+    "relation \"{caseless("shop.Item")}\" and {capitals("shop.item")}, _{caseless("main")} "
+      + "\u{1b}[1m{capitals("a")}\u{1b}[0m Mg_4ItemE",
+    "relation \"shop.Item\" and shop.item, _main \u{1b}[1ma\u{1b}[0m Item",
+  )
+
+  expect_becomes("Mgq_4_ItEmXe _mGQ_E", "Item _")
+}
+
+test "a cased identifier in another case, or a caseless one in a longer word, is left alone" {
+  a = each(caseless("a"), capitals("a"))
+  log = "mg_4iteme MG_4ITEME x{a} __{a} {a}_pkey _mg_1ae Mg_1aE{a} {a}_Mg_1aE mgq_Mg_1aE Mg_{a}"
+  expect_becomes(log, log)
+}
+
+test "a caseless identifier that's cut short is left alone" {
+  identifier = each(caseless("shop.Map<Text, List<Text>>"), capitals("shop.Map<Text, List<Text>>"))
+  for size in 0..identifier.size {
+    log = "\"{identifier[..size]}\" _{identifier[..size]}"
+    expect_becomes(log, log)
+  }
+}
+
+test "a caseless identifier is read behind just what a cased one is" {
+  // These make whole and broken terminal codes, some of which end in a prefix's first letter.
+  steps = ["\u{1b}", "[", "(", "1", ";", "m", "M", "g", "_", " ", "é"]
+  var leads: List<Text> = [""]
+  for _ in 0..4 {
+    leads = leads.flat_map(lead => steps.map(step => lead + step))
+    for lead in leads {
+      is_read = demangle_log("{lead}Mg_1aE") == "{lead}a"
+      for identifier in ["mgq_1ae", "MGQ_1AE"] {
+        expect_becomes(lead + identifier, lead + if is_read { "a" } else { identifier })
+      }
+    }
+  }
+}
+
+test "a color code and a word that only look like a caseless prefix hide nothing" {
+  expect_becomes("\u{1b}[mgq_x Mg_1aE \u{1b}[1mgq_1ae", "\u{1b}[mgq_x a \u{1b}[1mgq_1ae")
+}
+
+test "a caseless identifier's name has the same escapes, and is decoded just once" {
+  expect_becomes(capitals("a\nb\u{202e}"), `a\u{a}b\u{202e}`)
+  expect_becomes("{caseless("Mg_1aE")} {caseless("mgq_1ae")}", "Mg_1aE mgq_1ae")
+  expect_becomes(mangle("mgq_1ae"), "mgq_1ae")
+  expect demangle_log_bytes(concat([[0xff], "MGQ_1AE", [0xc3]])) == [0xff, 'a', 0xc3]
 }

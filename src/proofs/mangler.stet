@@ -4,7 +4,7 @@ part of mangler
 internal proof fn has_no_start(log: [u8], start: Int, end: Int) {
   require 0 <= start <= end <= log.size
   require every at in start..end {
-    not (can_start_identifier(log, at) and appears_at(log, format.prefix(:cased), at))
+    not (can_start_identifier(log, at) and has_prefix_at(log, at))
   }
 
   decreases end - start
