@@ -30,7 +30,7 @@ Identifiers are case-sensitive, and there's no limit on a name's length or nesti
 
 demo/main.stet is a program to start from, which `stet build demo/main.stet -o tmp/demo` builds.
 
-## The format
+## The cased form
 An identifier is `Mg_`, then the codes below, then `E`.
 
 | In the name | In the identifier | Example |
@@ -47,6 +47,28 @@ A numeral is in base 26, with a small letter for its last digit and capitals for
 A piece is a word, or a name or type argument from its start to the end of a later word or `>`. Each that's spelled out gets the next number when it ends, so `a.B<C>` numbers `a`, `B`, `a.B`, `C` and `a.B<C>` from 0 to 4. A comma or a `>` that's outside all brackets ends the name so far, and what follows counts as another. A reference is to the first piece with the same text, and neither it nor the pieces that it replaces get a number.
 
 A name is never more than 100 times as long as its identifier, so a few forged references in a log can't fill memory. To keep it so, a reference is used only if the name up to the end of the piece has at most 100 times as many UTF-8 bytes as the identifier up to the end of the reference, counting `Mg_`. Otherwise the piece is spelled out again, with any references inside it, and gets a new number.
+
+## The caseless form
+An identifier is `mgq_`, then the codes below, then `e`. It's written with no capitals, and is read with its ASCII letters in any case.
+
+| In the name | In the identifier | Example |
+|-|-|-|
+| A word | Its length in characters, and then each character, as the next table gives it | `Map` is `3_map` |
+| `.` `<` `>` | `d` `l` `g` | `a.b<c>` is `1ad1bl1cg` |
+| A comma with a space after it, or without | `c` or `k` | `a, b` is `1ac1b` |
+| A repeated piece, if this is shorter | `r` and a numeral for the piece's number | `T<T>` is `1_tlrag` |
+| Nothing | `x` before the `e`, as many times as it takes to avoid the reserved words in any case | `mgq_1axe` |
+
+| In a word | In the identifier | Example |
+|-|-|-|
+| A small ASCII letter, or a digit that doesn't start the word | Itself | `utf8` is `4utf8` |
+| An ASCII capital | `_` and its small letter | `OrderLine` is `9_order_line` |
+| An underscore | `_0` | `order_line` is `10order_0line` |
+| Any other character, or a digit that starts the word | `_` and a numeral for its code point plus 26 | `café` is `4caf_9z`, and `3d` is `2_2zd` |
+
+Here a numeral is the number divided by 26, in decimal, and then a small letter for the remainder. A quotient of 0 is left out, so `a` is 0, `z` is 25, `1a` is 26 and `10a` is 260. No length or numeral starts with a `0`.
+
+Words, pieces, their numbers and the rule of 100 times are as in the cased form, but every length that's compared is in this form's own characters, counting `mgq_`. So the two forms may use references in different places.
 
 ## How sure it is
 **Proved,** for every input, so long as memory doesn't run out. The claims are in mangler.stet and proved.stet.

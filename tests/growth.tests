@@ -26,6 +26,26 @@ test "a reference may bring the name to exactly 100 times the identifier, and no
   expect demangle("{within.trim_suffix("Ra")}{spelled}{padding}E") is none
 }
 
+test "a caseless identifier has the same bound, in its own characters" {
+  word = "w".repeat(450)
+  spelled = "450{word}"
+
+  // The 300th copy ends at byte 135,400 of the name, and a reference to it at byte 1,354.
+  at_limit = word + ", {word}".repeat(101) + ",{word}".repeat(198)
+  within = "mgq_{spelled}" + "cra".repeat(101) + "kra".repeat(198)
+  expect at_limit.size == 135_400 and within.size == 1354
+  expect mangle(at_limit, form: :caseless) == within + "e" and demangle(within + "E") == at_limit
+
+  past_limit = word + ", {word}".repeat(102) + ",{word}".repeat(197)
+  start = "mgq_{spelled}" + "cra".repeat(102) + "kra".repeat(196)
+  expect mangle(past_limit, form: :caseless) == "{start}k{spelled}e"
+  expect demangle("{start}k{spelled}e") == past_limit
+
+  padding = each("", "xxxx")
+  expect demangle("{start}kra{padding}e") is none
+  expect demangle("{within.trim_suffix("ra")}{spelled}{padding}e") is none
+}
+
 test "the limit counts a name's bytes, and not its characters" {
   word = "名".repeat(400)
   spelled = "U400" + "_BFVp".repeat(400)
@@ -45,6 +65,10 @@ test "each mark and each kind of piece counts as it does in the plain version" {
   identifier = mangle(name)
   expect identifier == plain.identifier(name)
   expect name.size <= 100 * identifier.size and demangle(identifier) == name
+
+  caseless = mangle(name, form: :caseless)
+  expect caseless == plain.caseless_identifier(name)
+  expect name.size <= 100 * caseless.size and demangle(caseless) == name
 }
 
 test "a piece that's spelled out again still uses references for its parts" {
@@ -52,5 +76,6 @@ test "a piece that's spelled out again still uses references for its parts" {
   for _ in 0..13 {
     name = "Pair<{name},{name}>"
     expect mangle(name) == plain.identifier(name)
+    expect mangle(name, form: :caseless) == plain.caseless_identifier(name)
   }
 }

@@ -1,4 +1,4 @@
-// Compares the package with the plain version of its format in plain.tests.
+// Compares the package with the plain version of its two forms in plain.tests.
 
 import mangler { demangle, demangle_log, mangle }
 import random
@@ -38,6 +38,10 @@ fn expect_plain_identifier(name: Str) {
   identifier = mangle(name)
   expect identifier == plain.identifier(name)
   expect demangle(identifier) == name
+
+  caseless = mangle(name, form: :caseless)
+  expect caseless == plain.caseless_identifier(name)
+  expect demangle(caseless) == name and demangle(caseless.upper_ascii()) == name
 }
 
 fn expect_agreement(name: Name) {
@@ -135,6 +139,27 @@ test "a damaged identifier is refused, unless it's now another name's" {
   }
 }
 
+test "so is a damaged caseless identifier, in either case" {
+  original = mangle("io.Map<é, io.Map<T,to_E>, to_E>", form: :caseless)
+  for at in 0..original.size {
+    for code in [""] + "0123456789_abcdefghijklmnopqrstuvwxyz".char_list().map(char => "{char}") {
+      for damaged in [
+        original[..at] + code + original[at..],
+        original[..at] + code + original[at + 1..],
+      ] {
+        capitals = damaged.upper_ascii()
+        expect demangle(capitals) == demangle(damaged)
+        if demangle(damaged) is some(name) {
+          unpadded = plain.caseless_identifier(name)
+          expect damaged == unpadded or damaged == unpadded[..unpadded.size - 1] + "xe"
+        } else if damaged != "_" + original {
+          expect demangle_log(damaged) == damaged and demangle_log(capitals) == capitals
+        }
+      }
+    }
+  }
+}
+
 type Entry = whole(Name) | cut_short(Name, u8) | glued(Name) | other(Token)
 
 // What's right in front of an entry, and whether a whole identifier is still read behind it.
@@ -146,16 +171,27 @@ table Lead          | source: Str | is_read: Bool {
   digit_underscore  | "9_"        | false
 }
 
-test "a log changes just where it has a whole identifier" (entries: List<(Lead, Entry)>) {
+// How a target reports an identifier.
+type Style = cased | small | capitals
+
+fn reported(name: Name, style: Style) -> Text {
+  match style {
+    :cased => mangle(source(name))
+    :small => mangle(source(name), form: :caseless)
+    :capitals => mangle(source(name), form: :caseless).upper_ascii()
+  }
+}
+
+test "a log changes just where it has a whole identifier" (entries: List<(Lead, Entry, Style)>) {
   var log = "", expected = ""
-  for (lead, entry) in entries {
+  for (lead, entry, style) in entries {
     text: Text = match entry {
-      :whole(name) => mangle(source(name))
+      :whole(name) => reported(name, style)
       :cut_short(name, size) => {
-        identifier = mangle(source(name))
+        identifier = reported(name, style)
         copy identifier[..Int(size) % identifier.size]
       }
-      :glued(name) => "x" + mangle(source(name))
+      :glued(name) => "x" + reported(name, style)
       :other(token) => token.source
     }
 

@@ -1,21 +1,30 @@
-// A slow, plain version of the format, written from README.md. It shares none of the package's
+// A slow, plain version of the two forms, written from README.md. It shares none of the package's
 // code. It descends into brackets by recursion, and compares pieces by their text.
 
 type Writer {
   name: Str,
+  is_caseless: Bool,
   at: Size = 0,  // How many of the name's bytes have been written.
-  out: Text = "Mg_",
+  out: Text,
   pieces: List<Text> = [],
 }
 
 type Start { at: Size, out_size: Size, piece_count: Size }
 
-// Returns the name's identifier, with no padding.
+// Returns the name's cased identifier, with no padding.
 pub fn identifier(name: Str) -> Text {
-  var writer = Writer { name }
-  writer.write_path()
-  while writer.write_comma() or writer.write_mark(">", "G") { writer.write_path() }
-  writer.out + "E"
+  Writer { name, is_caseless: false, out: "Mg_" }.write_name() + "E"
+}
+
+// Returns its caseless one.
+pub fn caseless_identifier(name: Str) -> Text {
+  Writer { name, is_caseless: true, out: "mgq_" }.write_name() + "e"
+}
+
+fn Writer.write_name(take self) -> Text {
+  @write_path()
+  while @write_comma() or @write_mark(">", "G") { @write_path() }
+  @out
 }
 
 // Writes a name or a type argument, as far as the comma or the `>` that follows it.
@@ -33,7 +42,8 @@ fn Writer.write_path(edit self) {
     word_start = @here()
     while @at < @name.size and not ".<>,".bytes.has(@name[@at]) { @at += 1 }
     if @at == word_start.at { return }
-    @out.add(spelling(@name[word_start.at..@at]))
+    word = @name[word_start.at..@at]
+    @out.add(if @is_caseless { caseless_spelling(word) } else { spelling(word) })
     @end_piece(word_start)
     if word_start.at > start.at { @end_piece(start) }
   }
@@ -45,7 +55,7 @@ fn Writer.write_comma(edit self) -> Bool { @write_mark(", ", "C") or @write_mark
 fn Writer.write_mark(edit self, mark: Str, code: Str) -> Bool {
   if not @name[@at..].starts_with(mark) { return false }
   @at += mark.size
-  @out.add(code)
+  @out.add(if @is_caseless { code.lower_ascii() } else { code })
   true
 }
 
@@ -56,7 +66,8 @@ fn Writer.here(self) -> Start {
 fn Writer.end_piece(edit self, start: Start) {
   piece = copy @name[start.at..@at]
   if @pieces.find(piece) is some(number) {
-    shortened = "{@out[..start.out_size]}R{numeral(number)}"
+    reference = if @is_caseless { "r{caseless_numeral(number)}" } else { "R{numeral(number)}" }
+    shortened = @out[..start.out_size] + reference
     if shortened.size < @out.size and @at <= 100 * shortened.size {
       @out = shortened
       @pieces.truncate(start.piece_count)
@@ -89,4 +100,24 @@ fn numeral(number: Int) -> Text {
   }
 
   text
+}
+
+fn caseless_spelling(word: Str) -> Text {
+  var text = "{word.char_count()}"
+  for at, char in word.char_list() {
+    text.add(match char {
+      'a'..='z' => "{char}"
+      '0'..='9' if at > 0 => "{char}"
+      'A'..='Z' => "_{char.lower_ascii()}"
+      '_' => "_0"
+      else => "_{caseless_numeral(Int(char) + 26)}"
+    })
+  }
+
+  text
+}
+
+fn caseless_numeral(number: Int) -> Text {
+  letter = "abcdefghijklmnopqrstuvwxyz".char_list()[number % 26]
+  if number < 26 { "{letter}" } else { "{number / 26}{letter}" }
 }
