@@ -1,7 +1,7 @@
 // Runs very large and hostile inputs through the package, and prints how long each takes. A step
 // that was quadratic or recursive would hang or crash here.
 
-import mangler { demangle, demangle_log, mangle }
+import mangler { Form, demangle, demangle_log, mangle, mangle_within }
 
 data WrongAnswer { case: Text }
 
@@ -11,23 +11,35 @@ fn check(case: Str, is_right: fn() -> Bool) {
   Console.print("{case}: {Clock.monotonic() - start}")
 }
 
-fn reads_back(name: Str) -> Bool { demangle(mangle(name)) == name }
+fn reads_back(name: Str, form: Form) -> Bool { demangle(mangle(name, form: form)) == name }
 
-fn main() {
+fn check_names(form: Form) {
   nested = "List<".repeat(250_000) + "Int" + ">".repeat(250_000)
-  check("two types, each 250,000 levels deep", () => reads_back("Pair<{nested}, {nested}>"))
+  check("two types, each 250,000 levels deep", () => reads_back("Pair<{nested}, {nested}>", form))
 
   path = "ab.".repeat(250_000) + "end"
-  check("two paths, each of 250,000 words", () => reads_back("Pair<{path}, {path}>"))
+  check("two paths, each of 250,000 words", () => reads_back("Pair<{path}, {path}>", form))
 
   words = List.filled_by(250_000, i => "w{i}").join(", ")
-  check("250,000 different arguments, twice", () => reads_back("Row<{words}, {words}>"))
-  check("a word of a million foreign characters", () => reads_back("名".repeat(1_000_000)))
+  check("250,000 different arguments, twice", () => reads_back("Row<{words}, {words}>", form))
+  check("a word of a million foreign characters", () => reads_back("名".repeat(1_000_000), form))
 
   check("100,000 ordinary names", () => {
-    List.filled_by(100_000, i => "shop.Map<Item{i}, List<Item{i}>>").all(name => reads_back(name))
+    List
+      .filled_by(100_000, i => "shop.Map<Item{i}, List<Item{i}>>")
+      .all(name => reads_back(name, form))
   })
 
+  check("a refusal of a name 250,000 levels deep", () => {
+    _ = mangle_within(nested, 63, form: form) catch too_long {
+      return too_long.needed == mangle(nested, form: form).size and "{too_long}".contains(nested)
+    }
+
+    false
+  })
+}
+
+fn check_logs() {
   name = "shop.Map<Text, List<Text>>"
   line = "2027-01-07T09:00:00Z error: worker 12 found no definition of `NAME' in orders.o\n"
   log = line.replace("NAME", mangle(name)).repeat(200_000)
@@ -54,4 +66,37 @@ fn main() {
 
   underscores = "_".repeat(8_000_000) + " " + "_Mg_".repeat(2_000_000) + " _Mg_".repeat(2_000_000)
   check("a log of underscores that lead nowhere", () => demangle_log(underscores) == underscores)
+}
+
+fn check_caseless_logs() {
+  name = "shop.Map<Text, List<Text>>"
+  line = "2027-01-07T09:00:00Z ERROR: relation \"NAME\" does not exist at character 15\n"
+  log = line.replace("NAME", mangle(name, form: :caseless).upper_ascii()).repeat(200_000)
+  readable = line.replace("NAME", name).repeat(200_000)
+  check("a log of 200,000 lines, in capitals", () => demangle_log(log) == readable)
+
+  doubling = "bcdefghijklmnopqrstuvwxy".char_list().map(digit => "kr{digit}g").join("")
+  hostile = "mgq_4_pairl{"ral".repeat(23)}3_int{doubling}e MGQ_999999999999AE\n".repeat(20_000)
+  check("a hostile caseless log of 20,000 lines", () => demangle_log(hostile) == hostile)
+
+  spliced = "mgq_1a" + "d1a".repeat(119) + "dr9e".repeat(250_000) + "e"
+  hidden = "mgq_280" + "a_2u".repeat(140) + "dra".repeat(250_000) + "e"
+  check("two forged caseless paths", () => demangle(spliced) is none and demangle(hidden) is none)
+
+  endless = "mgq_9".repeat(2_000_000)
+    + " _MGQ_".repeat(2_000_000)
+    + "\u{1b}[mgq_".repeat(2_000_000)
+    + " mgq_1ar{"0".repeat(8_000_000)}"
+  check("a log of caseless starts that never end", () => demangle_log(endless) == endless)
+}
+
+fn main() {
+  for form in Form.all {
+    Console.print("The {form} form")
+    check_names(form)
+  }
+
+  Console.print("Logs")
+  check_logs()
+  check_caseless_logs()
 }
