@@ -1,28 +1,38 @@
 // Laws about more than one call. This file has no "pub module" line, so users can't import it.
 
-import ./mangler { demangle, demangle_log, demangle_log_bytes, mangle }
+import ./mangler { Form, demangle, demangle_log, demangle_log_bytes, mangle }
+import ./src/format
 import ./src/logs
 
-// This holds even between targets with different reserved words.
+// This holds even between targets with different reserved words or forms.
 pub proof fn different_names_get_different_identifiers(
   a: Str,
   b: Str,
   reserved_for_a: [Text],
   reserved_for_b: [Text],
+  form_for_a: Form,
+  form_for_b: Form,
 ) {
-  claim if mangle(a, reserved_for_a) returns first {
-    if mangle(b, reserved_for_b) returns second { a == b or first != second }
+  claim if mangle(a, reserved_for_a, form_for_a) returns first {
+    if mangle(b, reserved_for_b, form_for_b) returns second { a == b or first != second }
   }
 }
 
-// `demangle` accepts only what `mangle` writes for that name, given the right reserved words.
+// `demangle` accepts only what `mangle` writes for that name, given the right reserved words. Only a
+// caseless identifier may have had its case changed.
 pub fn only_what_mangle_writes_is_valid(identifier: Str) -> Bool {
   claim result
   claim never panics
 
   name = demangle(identifier) else return true
-  shorter = List.filled_by(identifier.size - 1, size => identifier[..size] + "E")
-  mangle(name, shorter) == identifier
+  if identifier.starts_with("Mg_") {
+    shorter = List.filled_by(identifier.size - 1, size => identifier[..size] + "E")
+    mangle(name, shorter) == identifier
+  } else {
+    small = identifier.lower_ascii()
+    shorter = List.filled_by(small.size - 1, size => small[..size] + "e")
+    mangle(name, shorter, :caseless) == small
+  }
 }
 
 // The text on one side of a space, a quote or the like has no effect on the other, unless that byte
@@ -63,6 +73,11 @@ pub fn an_identifier_becomes_its_name(identifier: Str) -> Bool {
 pub proof fn one_underscore_is_kept(symbol: Str) {
   require symbol.starts_with("_") and demangle(symbol[1..]) is not none
   claim demangle_log_bytes(symbol) == ['_'] + demangle_log_bytes(symbol[1..])
+
+  prove every byte in symbol { logs.is_word_byte(byte) }
+  prove logs.word_end(symbol, 1) == symbol.size
+  prove logs.word_end(symbol[1..], 0) == symbol.size - 1
+  mangler.has_no_start(symbol, 0, 1)
 }
 
 // No other prefix is read, so a word that only ends like an identifier is never changed.
