@@ -18,6 +18,36 @@ pub proof fn different_names_get_different_identifiers(
   }
 }
 
+// A target may give a caseless identifier back with any of its letters as capitals.
+pub proof fn a_caseless_identifier_decodes_in_any_case(name: Str, reserved: [Text], reported: Str) {
+  claim if mangle(name, reserved, :caseless) returns identifier {
+    if reported.bytes.equals_no_case_ascii(identifier) { demangle(reported) == name }
+  }
+}
+
+// A target that ignores case never takes a caseless identifier for another name's, or for any cased
+// one.
+pub proof fn a_caseless_identifier_is_never_confused(
+  a: Str,
+  b: Str,
+  reserved_for_a: [Text],
+  reserved_for_b: [Text],
+  form_for_b: Form,
+) {
+  claim if mangle(a, reserved_for_a, :caseless) returns first {
+    if mangle(b, reserved_for_b, form_for_b) returns second {
+      if first.bytes.equals_no_case_ascii(second) { a == b and form_for_b == :caseless }
+    }
+  }
+}
+
+// Nor does it take one for a reserved word.
+pub proof fn a_caseless_identifier_is_not_reserved_in_any_case(name: Str, reserved: [Text]) {
+  claim if mangle(name, reserved, :caseless) returns identifier {
+    every word in reserved { not word.bytes.equals_no_case_ascii(identifier) }
+  }
+}
+
 // `demangle` accepts only what `mangle` writes for that name, given the right reserved words. Only a
 // caseless identifier may have had its case changed.
 pub fn only_what_mangle_writes_is_valid(identifier: Str) -> Bool {
