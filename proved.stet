@@ -48,8 +48,8 @@ pub proof fn a_caseless_identifier_is_not_reserved_in_any_case(name: Str, reserv
   }
 }
 
-// `demangle` accepts only what `mangle` writes for that name, given the right reserved words. Only a
-// caseless identifier may have had its case changed.
+// `demangle` accepts only what `mangle` writes for that name, given the right reserved words. Only
+// a caseless identifier may have had its case changed.
 pub fn only_what_mangle_writes_is_valid(identifier: Str) -> Bool {
   claim result
   claim never panics
@@ -63,6 +63,14 @@ pub fn only_what_mangle_writes_is_valid(identifier: Str) -> Bool {
     shorter = List.filled_by(small.size - 1, size => small[..size] + "e")
     mangle(name, shorter, :caseless) == small
   }
+}
+
+// A target that cuts an identifier short never turns it into another.
+pub proof fn no_shorter_start_is_valid(identifier: Str, shorter: Str) {
+  require identifier.starts_with(shorter) and shorter.size < identifier.size
+  claim demangle(identifier) is none or demangle(shorter) is none
+
+  mangler.has_one_end(identifier, shorter)
 }
 
 // The text on one side of a space, a quote or the like has no effect on the other, unless that byte
@@ -107,6 +115,7 @@ pub proof fn one_underscore_is_kept(symbol: Str) {
   prove every byte in symbol { logs.is_word_byte(byte) }
   prove logs.word_end(symbol, 1) == symbol.size
   prove logs.word_end(symbol[1..], 0) == symbol.size - 1
+
   mangler.has_no_start(symbol, 0, 1)
 }
 
