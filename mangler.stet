@@ -46,6 +46,8 @@ pub fn mangle(name: Str, reserved: [Text] = [], form: Form = :cased) -> Text {
   var ending = Text.of([format.end_code(form)]), identifier = start + ending
   while clashes(identifier, reserved, form) {
     invariant is_ending(ending, form) and identifier == start + ending
+
+    // With any less padding, it's reserved.
     invariant every size in start.size..identifier.size - 1 {
       is_reserved(identifier.bytes[..size] + [end_code], reserved, form)
     }

@@ -147,7 +147,6 @@ pub fn read(edit input: Scanner, form: Form) -> Text? {
   } by {
     has_length(word, form, old input.rest)
     joins_back(word)
-    int_reads_back(word.char_count(), 0)
   }
 
   read_chars(edit input, try length.to_int(), form, has_escapes)

@@ -5,7 +5,6 @@ internal proof fn has_one_end(identifier: Str, shorter: Str) {
   claim demangle(identifier) is none or demangle(shorter) is none
 
   if format.form_of(shorter) is some(form) {
-    prove format.form_of(identifier) == form
     match form {
       :cased => has_one_exact_end(identifier, shorter, form)
       :caseless => has_one_exact_end(identifier.lower_ascii(), shorter.lower_ascii(), form)
@@ -18,18 +17,6 @@ internal proof fn has_one_end(identifier: Str, shorter: Str) {
 proof fn has_one_exact_end(identifier: Str, shorter: Str, form: Form) {
   require identifier.starts_with(shorter) and shorter.size < identifier.size
   claim demangle_exactly(identifier, form) is none or demangle_exactly(shorter, form) is none
-
-  if demangle_exactly(shorter, form) is some(name) {
-    start = encoder.encode(name, form)
-    prove every script: Script {
-      if script.stands_for(start, name, form) { is_written_in(script.codes, identifier, form) }
-    }
-
-    if demangle_exactly(identifier, form) is some(other) {
-      prove other == name
-      prove identifier[shorter.size - 1] == format.end_code(form)
-    }
-  }
 }
 
 // Bytes where no identifier starts are kept.
