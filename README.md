@@ -15,9 +15,10 @@ Add it with `stet add PATH_TO_THIS_FOLDER tools/mangler`, and then:
 
 | Call | What it returns |
 |-|-|
-| `mangle(name, reserved = [])` | The name's identifier, which isn't one of the reserved words. Any text is a name, so it doesn't fail. |
-| `demangle(identifier)` | The name, exactly as it was given, or none if the identifier isn't valid. It needs no reserved words. |
-| `demangle_log(log)` | The log, with each complete valid identifier replaced by its name. A long log can be passed a line at a time. |
+| `mangle(name, reserved = [], form = :cased)` | The name's identifier, which isn't one of the reserved words. Any text is a name, so it doesn't fail. For a target that ignores case, the form is `:caseless`. |
+| `mangle_within(name, limit, reserved = [], form = :cased)` | The same identifier, if it has at most `limit` characters, padding included. Otherwise it fails with `TooLong { name, needed, limit }`. |
+| `demangle(identifier)` | The name, exactly as it was given, or none if the identifier isn't valid. It reads either form, and needs no reserved words. |
+| `demangle_log(log)` | The log, with each complete valid identifier of either form replaced by its name. A long log can be passed a line at a time. |
 | `demangle_log_bytes(log)` | The same, for a log that may not be UTF-8. |
 
 Apple's linkers put `_` in front of every symbol. So in a log, a word that's exactly one underscore and then a valid identifier becomes that underscore and then the name: `_Mg_4mainE` becomes `_main`. The underscore is kept, since a missing or extra one can be the cause of a link error. `demangle` doesn't accept it.
@@ -26,9 +27,33 @@ No other prefix is read. Two underscores, a letter or a digit make a longer word
 
 A hostile log can grow 600 times, since a name can be 100 times as long as its identifier, and an escape six times as long as its character. Scanning it can take twice that much memory. So if you don't trust a log, pass it a line at a time, and limit the length of a line.
 
-Identifiers are case-sensitive, and there's no limit on a name's length or nesting. **A target that ignores case or limits an identifier's length can confuse two identifiers.** SQLite, for one, takes those of `Item` and `item` for the same table.
-
 demo/main.stet is a program to start from, which `stet build demo/main.stet -o tmp/demo` builds.
+
+## A database that ignores case and allows 63 characters
+Ask for the caseless form, and give the limit:
+
+    import tools/mangler
+
+    const keywords: List<Text> = ["SELECT", "TABLE"]
+
+    fn main() {
+      for name in ["shop.Item", "shop.item"] {
+        identifier = mangler.mangle_within(name, 63, keywords, form: :caseless) catch too_long {
+          Console.print("-- {too_long}")
+          continue
+        }
+
+        // The tables are mgq_4shopd4_iteme and mgq_4shopd4iteme.
+        Console.print("CREATE TABLE {identifier} (id INTEGER);")
+      }
+
+      // This prints "no such table: shop.Item".
+      Console.print(mangler.demangle_log("no such table: MGQ_4SHOPD4_ITEME"))
+    }
+
+A caseless identifier keeps its name's case, and is read whatever the database does to its own. It never equals a cased identifier, even with case ignored, so one database can hold both. A cased identifier is read only in its exact case.
+
+There's no limit on a name's length or nesting unless you give one, and nothing is ever cut or hashed to fit. A limit of zero or less refuses every name. A refusal prints as `identifier too long (needs 77 characters, limit is 63) for the name '…'`.
 
 ## The cased form
 An identifier is `Mg_`, then the codes below, then `E`.
@@ -71,11 +96,13 @@ Here a numeral is the number divided by 26, in decimal, and then a small letter 
 Words, pieces, their numbers and the rule of 100 times are as in the cased form, but every length that's compared is in this form's own characters, counting `mgq_`. So the two forms may use references in different places.
 
 ## How sure it is
-**Proved,** for every input, so long as memory doesn't run out. The claims are in mangler.stet and proved.stet.
-- All four calls end, and none panics, whatever the name, identifier or log.
-- `demangle` returns the original name for whatever `mangle` returns. Different names never share an identifier, even with different reserved words.
-- `demangle` accepts nothing but what `mangle` writes for that name, given some list of reserved words.
-- An identifier starts with a letter, has only ASCII letters, digits and underscores, never has two underscores in a row, and isn't a reserved word. It has no more padding than it needs.
+**Proved,** for every input and both forms, so long as memory doesn't run out. The claims are in mangler.stet and proved.stet.
+- All five calls end, and none panics, whatever the name, identifier or log.
+- `demangle` returns the original name for whatever `mangle` returns. Different names never share an identifier, even with different reserved words or forms.
+- A caseless identifier has no capitals, and decodes to its name with its letters in any case. Even with case ignored, it never equals another name's, a cased identifier or a reserved word.
+- `demangle` accepts nothing but what `mangle` writes for that name, given some list of reserved words, apart from the case of a caseless identifier's letters. No shorter start of a valid identifier is valid.
+- An identifier starts with a letter, has only ASCII letters, digits and underscores, never has two underscores in a row or one at its end, and isn't a reserved word. It has no more padding than it needs.
+- `mangle_within` returns just what `mangle` does if that's no longer than the limit. Otherwise it fails, with the name, that identifier's length and the limit.
 - A piece is swapped for a reference only if that's shorter, and an identifier without padding is never longer than it would be with no references.
 - A name never has more than 100 times as many bytes as its identifier.
 - In a log, a run of ASCII letters, digits and underscores is replaced by its name exactly when `demangle` accepts it. If the run is one underscore and then something that `demangle` accepts, it becomes that underscore and then the name. Every other byte is kept, in order. The last letter or digit of a terminal code, such as one that sets a color, doesn't count as part of a run that follows it. A name's characters that are unsafe to print are shown as escapes.
@@ -84,6 +111,7 @@ Words, pieces, their numbers and the rule of 100 times are as in the cased form,
 `mangle` also decodes its own answer on every call, and would panic if that weren't the name. It's proved that this never happens. src/codes.stet says how that proof is put together.
 
 **Only tested**
-- That identifiers follow the format above, and use every reference that they should. The proofs show that the two directions agree, and would still hold for some other formats. So tests/model.tests compares identifiers with a plain version in tests/plain.tests, on names of every shape, and tests/growth.tests tries the rule of 100 times at its edge.
+- That identifiers follow the formats above, and use every reference that they should. The proofs show that the two directions agree, and would still hold for some other formats. So tests/model.tests compares identifiers with a plain version in tests/plain.tests, on names of every shape, and tests/growth.tests tries the rule of 100 times at its edge.
+- That caseless identifiers are compact (tests/caseless.tests), and the words of a refusal's message (tests/limits.tests).
 - Which characters are unsafe to print, apart from those below the space, and the digits of their escapes. That includes Unicode's other line endings, such as U+2028. tests/logs.tests tries every character.
 - That huge names and hostile logs are handled quickly (test/large.stet), and that refusing a forged identifier takes little more memory than accepting a valid one (src/decoder.tests). Nothing is proved about time or memory.
