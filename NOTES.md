@@ -4,7 +4,8 @@
 None.
 
 ## Rules that must always hold
-An identifier is in the cased form (`Mg_…`) or the caseless form (`mgq_…`). These hold for both.
+An identifier is in the cased form (`Mg_…`) or the caseless form (`mgq_…`). A rule that names
+neither holds for both.
 
 1. Different names never share an identifier.
 2. Every identifier decodes to its original name.
