@@ -1,14 +1,24 @@
 # Notes
 
 ## Open questions
-None.
+- The ticket for `keep_plain` says that a plain name's identifier is the name itself. For two kinds
+  of plain name that would break a rule below, so they get the identifier that they get without the
+  option. Is that what the owner wants?
+  - A reserved word, such as `int` (rule 3). So `main` is kept only if it isn't listed as reserved.
+  - A name that's already a valid identifier, such as `Mg_4mainE` or `MGQ_4MAINE`. It could be taken
+    for the identifier of `main`, and would decode to that (rules 1, 2 and 10).
+- The same ticket says that a program builds as it is. The option is a last parameter with a
+  default, which breaks one use: a local with no type that holds the bare function, as in
+  `decode = mangler.demangle`, now wants the extra argument. `mangler.demangle(_)` mends it. Only
+  separate calls in place of an option would avoid that. Would the owner rather have those?
 
 ## Rules that must always hold
-An identifier is in the cased form (`Mg_…`) or the caseless form (`mgq_…`). A rule that names
-neither holds for both.
+An identifier is in the cased form (`Mg_…`, or a plain name that `keep_plain` kept) or the caseless
+form (`mgq_…`). A rule that names neither holds for both.
 
 1. Different names never share an identifier.
-2. Every identifier decodes to its original name.
+2. Every identifier decodes to its original name. A kept name needs `keep_plain` to decode, and is
+   refused without it.
 3. The target accepts every identifier: it starts with a letter, has only ASCII letters, digits and
    underscores, and isn't one of the reserved words.
 4. A repeated piece becomes a reference only when that is shorter.
@@ -26,10 +36,16 @@ neither holds for both.
     one, even when case is ignored.
 11. An identifier given under a limit is never longer than the limit, and is the one that the name
     gets without it. A name is refused only if its identifier is too long.
+12. Without `keep_plain`, every call gives the answer that it gave before there was such an option.
+13. `keep_plain` never changes a caseless identifier, or that of a name that isn't plain.
 
 ## Other rules
-- Every name is mangled, even one that's already a legal identifier, so that a log can be scanned
-  for them. The empty name and names with unbalanced brackets, such as `operator<`, are accepted.
+- Without `keep_plain`, every name is mangled, even one that's already a legal identifier, so that a
+  log can be scanned for them. The empty name and names with unbalanced brackets, such as
+  `operator<`, are accepted.
+- A plain name that only starts like an identifier, such as `Mg_count` or `Mg_4main`, is kept.
+- A limit never decides whether a name is kept, and a plain name that isn't kept counts at its
+  mangled length.
 - Spacing, case and Unicode spelling are part of a name, so `Map<A,B>` and `Map<A, B>` are different.
 - Reserved words are compared exactly for the cased form. For the caseless form, the case of ASCII
   letters is ignored, and that of other letters isn't.
@@ -45,7 +61,7 @@ neither holds for both.
 - A name that's written into a log isn't scanned again, even if it looks like an identifier.
 - A terminal code is `ESC [`, any bytes from the space to `?`, and a letter. Or it's `ESC`, any bytes
   from the space to `/`, and a letter or a digit. Its last letter is never the start of `Mg_`, or
-  of `mgq_` in any case.
+  of `mgq_` in any case. So the kept name `gq_1ae`, right after `ESC [1m`, is read as `mgq_1ae`.
 - In a log, a name's control characters, line and paragraph separators and marks that change the
   text's direction are shown as `\u{a}` and the like, so that a name can't forge a line. So are
   U+10FE80 to U+10FEFF, which Stet uses to stand for bytes. `demangle` returns them as they are.
