@@ -10,6 +10,7 @@ import ./src/decoder
 import ./src/encoder
 import ./src/format { has_prefix_at }
 import ./src/logs { can_start_identifier, word_end }
+import ./src/words { legal_bytes }
 
 // `:cased` is for a target that keeps an identifier's case and tells `A` from `a`, and `:caseless`
 // is for one that doesn't.
@@ -115,21 +116,38 @@ pub fn mangle_within(name: Str, limit: Int, reserved: [Text] = [], form: Form = 
 // Returns the name that an identifier of either form stands for, or none if `mangle` would never
 // have written it. A caseless identifier's letters may have been changed to any case. It doesn't
 // need the reserved words that the identifier was made with.
-pub fn demangle(identifier: Str) -> Text? {
+//
+// With `keep_plain`, a plain name that isn't another name's identifier is returned as it is.
+pub fn demangle(identifier: Str, keep_plain: Bool = false) -> Text? {
   claim if result is some(name) {
-    format.form_of(identifier) is some(form)
-      and is_padded(as_written(identifier, form), encoder.encode(name, form), form)
-      and format.is_legal(as_written(identifier, form), form)
+    (keep_plain and is_plain(identifier) and name == identifier)
+      or (format.form_of(identifier) is some(form)
+        and is_padded(as_written(identifier, form), encoder.encode(name, form), form)
+        and format.is_legal(as_written(identifier, form), form))
   }
 
   claim if result is some(name) { name.size <= 100 * identifier.size }
   claim never panics
   claim terminates
 
-  match try format.form_of(identifier) {
-    :cased => demangle_exactly(identifier, :cased)
-    :caseless => demangle_exactly(identifier.lower_ascii(), :caseless)
+  name = match format.form_of(identifier) {
+    some(:cased) => demangle_exactly(identifier, :cased)
+    some(:caseless) => demangle_exactly(identifier.lower_ascii(), :caseless)
+    none => none
   }
+
+  if name is none and keep_plain and is_plain(identifier) { identifier } else { name }
+}
+
+// Whether the name has the shape of an identifier that every target accepts.
+fn is_plain(name: Str) -> Bool {
+  claim result == (format.is_legal(name, :cased) and name.bytes.last() != '_')
+
+  not name.is_empty()
+    and name[0].is_letter()
+    and name.bytes.skip(0, legal_bytes) == name.size
+    and not name.contains("__")
+    and not name.ends_with("_")
 }
 
 // Accepts an identifier only in the case that `mangle` writes it in.
