@@ -19,18 +19,27 @@ pub type Form = format.Form
 // Returns the identifier for a name. Any text is a name, and it's kept exactly, spaces included.
 // The identifier is never one of `reserved`. Those are compared exactly for the cased form, and
 // without regard to the case of ASCII letters for the caseless one.
-pub fn mangle(name: Str, reserved: [Text] = [], form: Form = :cased) -> Text {
+//
+// With `keep_plain` and the cased form, a plain name such as `order_line` is its own identifier,
+// unless it's reserved or is already another name's.
+pub fn mangle(
+  name: Str,
+  reserved: [Text] = [],
+  form: Form = :cased,
+  keep_plain: Bool = false,
+) -> Text {
   spec end_code = format.end_code(form)
-  claim demangle(result) == name
+  spec is_kept = keep_plain and can_keep(name, reserved, form)
+  claim demangle(result, keep_plain) == name
   claim format.is_legal(result, form) and result.bytes.last() != '_'
   claim not reserved.has(result) and not is_reserved(result, reserved, form)
-  claim result.starts_with(format.prefix(form))
+  claim if is_kept { result == name } else { result.starts_with(format.prefix(form)) }
   claim name.size <= 100 * result.size
   claim never panics
   claim terminates
 
   // The first law in proved.stet relies on this, since `demangle` could run out of memory.
-  claim decoder.decode(result, form) returns _ and decoder.decode(result, form) == name
+  claim is_kept or (decoder.decode(result, form) returns _ and decoder.decode(result, form) == name)
 
   // References never make it longer.
   claim if reserved.is_empty() {
@@ -38,10 +47,12 @@ pub fn mangle(name: Str, reserved: [Text] = [], form: Form = :cased) -> Text {
   }
 
   // It has no more padding than it needs.
-  claim is_padded(result, encoder.encode(name, form), form)
-  claim every size in encoder.encode(name, form).size..result.size - 1 {
+  claim is_kept or is_padded(result, encoder.encode(name, form), form)
+  claim is_kept or every size in encoder.encode(name, form).size..result.size - 1 {
     is_reserved(result.bytes[..size] + [end_code], reserved, form)
   }
+
+  if keep_plain and can_keep(name, reserved, form) { return name }
 
   start = encoder.encode(name, form)
   var ending = Text.of([format.end_code(form)]), identifier = start + ending
@@ -67,6 +78,15 @@ pub fn mangle(name: Str, reserved: [Text] = [], form: Form = :cased) -> Text {
   // with one identifier would be linked as one.
   if decoder.decode(identifier, form) != name { panic("an identifier decodes to its name") }
   identifier
+}
+
+// A name such as `Mg_4mainE` is plain, but keeping it would give it the identifier of `main`. One
+// such as `MGQ_4MAINE` would decode to `main` too.
+fn can_keep(name: Str, reserved: [Text], form: Form) -> Bool {
+  form == :cased
+    and is_plain(name)
+    and not reserved.any(word => word == name)
+    and demangle(name) is none
 }
 
 fn clashes(identifier: Text, reserved: [Text], form: Form) -> Bool {
