@@ -111,9 +111,14 @@ pub TooLong is Shown {
 
 // Returns what `mangle` does, unless that has more than `limit` characters. Nothing is cut or
 // hashed to fit, since two names could then share an identifier.
-pub fn mangle_within(name: Str, limit: Int, reserved: [Text] = [], form: Form = :cased) -> Text
-    fails TooLong {
-  spec unlimited = mangle(name, reserved, form)
+pub fn mangle_within(
+  name: Str,
+  limit: Int,
+  reserved: [Text] = [],
+  form: Form = :cased,
+  keep_plain: Bool = false,
+) -> Text fails TooLong {
+  spec unlimited = mangle(name, reserved, form, keep_plain)
   claim if succeeds { result.size <= limit }
   claim if unlimited.size <= limit {
     succeeds and result == unlimited
@@ -128,7 +133,7 @@ pub fn mangle_within(name: Str, limit: Int, reserved: [Text] = [], form: Form = 
   claim never panics
   claim terminates
 
-  identifier = mangle(name, reserved, form)
+  identifier = mangle(name, reserved, form, keep_plain)
   if identifier.size > limit { fail TooLong { name, needed: identifier.size, limit } }
   identifier
 }

@@ -33,6 +33,28 @@ test "a caseless identifier is given whole or not at all" {
   expect refusal("a", 7, ["MGQ_1AE"], :caseless) == TooLong { name: "a", needed: 8, limit: 7 }
 }
 
+test "with keep_plain, the limit applies to the identifier that results" {
+  expect mangle_within("count", 5, keep_plain: true) == "count"
+  expect mangle_within("count", 4, keep_plain: true) fails TooLong {
+    name: "count",
+    needed: 5,
+    limit: 4,
+  }
+
+  expect mangle_within("shop.Item", 14, keep_plain: true) fails TooLong {
+    name: "shop.Item",
+    needed: 15,
+    limit: 14,
+  }
+}
+
+test "a plain name isn't kept just to make it fit" {
+  expect refusal("count", 5) == TooLong { name: "count", needed: 10, limit: 5 }
+  expect mangle_within("int", 7, ["int"], keep_plain: true) fails TooLong { needed: 8, .. }
+  expect mangle_within("Mg_E", 8, keep_plain: true) fails TooLong { needed: 9, .. }
+  expect mangle_within("main", 9, [], :caseless, keep_plain: true) fails TooLong { needed: 10, .. }
+}
+
 test "any name fits its own identifier's length, and no less" (name: Text, form: Form) {
   identifier = mangle(name, form: form)
   limit = identifier.size - 1
