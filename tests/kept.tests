@@ -1,6 +1,7 @@
 // Tests the option that keeps plain names as they are.
 
 import mangler { demangle, demangle_log, mangle }
+import ./plain
 
 fn keeping(name: Str, reserved: [Text] = []) -> Text { mangle(name, reserved, keep_plain: true) }
 
@@ -63,4 +64,55 @@ test "decoding with the option still reads both forms" {
   identifier = each("Mg_4mainE", "Mg_4mainXE", "mgq_4maine", "MGQ_4MAINE")
   expect demangle(identifier, keep_plain: true) == "main"
   expect demangle("Mg_E", keep_plain: true) == ""
+}
+
+// Every name of one to `count` tokens.
+fn names_of(tokens: [Text], count: Int) -> List<Text> {
+  var names = List<Text>(), longest: List<Text> = [""]
+  for _ in 0..count {
+    longest = longest.flat_map(name => tokens.map(token => name + token))
+    names.extend(longest)
+  }
+
+  names
+}
+
+test "just the plain names are kept, out of every short one" {
+  // Each ASCII character is tried at the start, in the middle and at the end.
+  ascii = List.filled_by(128, code => "{Char(u8(code))}")
+  with_each = ascii.flat_map(char => ["{char}a", "a{char}a", "a{char}"])
+  for name in names_of(["a", "Z", "0", "_", ".", "é"], 5) + with_each {
+    is_plain = plain.is_plain_name(name)
+    expect keeping(name) == if is_plain { name } else { plain.identifier(name) }
+    expect demangle(name, keep_plain: true) == if is_plain { some(name) } else { none }
+  }
+}
+
+test "names that are made of bits of identifiers never share one" {
+  var owners = Map<Text, Text>()
+  for name in names_of(["Mg_", "mgq_", "MGQ_", "1", "4", "a", "X", "E", "e"], 4) {
+    caseless = mangle(name, form: :caseless)
+    for identifier in [keeping(name), keeping(name, [name]), caseless, caseless.upper_ascii()] {
+      expect owners.get_or_insert(identifier, name) == name
+      expect demangle(identifier, keep_plain: true) == name
+      expect demangle_log(identifier) == name
+    }
+  }
+}
+
+test "any text decodes to itself, and so does its identifier as a name" (name: Text) {
+  expect demangle(keeping(name), keep_plain: true) == name
+
+  identifier = mangle(name)
+  expect keeping(identifier) == plain.identifier(identifier)
+  expect demangle(keeping(identifier), keep_plain: true) == identifier
+}
+
+type Codec { write: fn(Str) -> Text, restore: fn(Str) -> Text? }
+
+test "a program that passes or stores the calls needn't give the option" {
+  expect ["main"].map(mangle).filter_map(demangle) == ["main"]
+
+  codec = Codec { write: mangle(_), restore: demangle }
+  expect codec.write("main") == "Mg_4mainE" and codec.restore("main") is none
 }

@@ -21,6 +21,13 @@ pub fn caseless_identifier(name: Str) -> Text {
   Writer { name, is_caseless: true, out: "mgq_" }.write_name() + "e"
 }
 
+// Whether `keep_plain` applies to the name.
+pub fn is_plain_name(name: Str) -> Bool {
+  name.char_list().first() is some('a'..='z' | 'A'..='Z') and name.split('_').all(part => {
+    not part.is_empty() and part.char_list().all(char => char is 'a'..='z' | 'A'..='Z' | '0'..='9')
+  })
+}
+
 fn Writer.write_name(take self) -> Text {
   @write_path()
   while @write_comma() or @write_mark(">", "G") { @write_path() }
