@@ -39,6 +39,24 @@ fn check_names(form: Form) {
   })
 }
 
+fn is_given(name: Str, identifier: Str) -> Bool {
+  given = mangle_within(name, identifier.size, keep_plain: true) catch _ { return false }
+  given == identifier and demangle(identifier, keep_plain: true) == name
+}
+
+fn check_kept_names() {
+  long = "a_".repeat(4_000_000) + "z"
+  check("a plain name of 8 million characters", () => is_given(long, long))
+  check("one that's plain until its last", () => is_given("{long}_", mangle("{long}_")))
+
+  // Each of these has to be decoded, to find out whether it's another name's identifier.
+  taken = mangle(("w".repeat(2000) + ",").repeat(10_000))
+  check("the identifier of a name of 20 MB", () => is_given(taken, mangle(taken)))
+
+  forged = "Mg_1a" + "D1a".repeat(119) + "DRJe".repeat(250_000) + "E"
+  check("a forged identifier", () => is_given(forged, forged))
+}
+
 fn check_logs() {
   name = "shop.Map<Text, List<Text>>"
   line = "2027-01-07T09:00:00Z error: worker 12 found no definition of `NAME' in orders.o\n"
@@ -95,6 +113,9 @@ fn main() {
     Console.print("The {form} form")
     check_names(form)
   }
+
+  Console.print("Keeping plain names")
+  check_kept_names()
 
   Console.print("Logs")
   check_logs()
