@@ -168,6 +168,10 @@ pub fn demangle(identifier: Str, keep_plain: Bool = false) -> Text? {
 fn is_plain(name: Str) -> Bool {
   claim result == (format.is_legal(name, :cased) and name.bytes.last() != '_')
 
+  prove every at in 1..name.size {
+    (name[at - 1] == '_' and name[at] == '_') == appears_at(name, "__", at - 1)
+  }
+
   not name.is_empty()
     and name[0].is_letter()
     and name.bytes.skip(0, legal_bytes) == name.size

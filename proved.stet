@@ -4,7 +4,7 @@ import ./mangler { Form, demangle, demangle_log, demangle_log_bytes, mangle }
 import ./src/format
 import ./src/logs
 
-// This holds even between targets with different reserved words or forms.
+// This holds even between targets with different reserved words, forms or options.
 pub proof fn different_names_get_different_identifiers(
   a: Str,
   b: Str,
@@ -12,9 +12,11 @@ pub proof fn different_names_get_different_identifiers(
   reserved_for_b: [Text],
   form_for_a: Form,
   form_for_b: Form,
+  keep_a: Bool,
+  keep_b: Bool,
 ) {
-  claim if mangle(a, reserved_for_a, form_for_a) returns first {
-    if mangle(b, reserved_for_b, form_for_b) returns second { a == b or first != second }
+  claim if mangle(a, reserved_for_a, form_for_a, keep_a) returns first {
+    if mangle(b, reserved_for_b, form_for_b, keep_b) returns second { a == b or first != second }
   }
 }
 
@@ -26,16 +28,17 @@ pub proof fn a_caseless_identifier_decodes_in_any_case(name: Str, reserved: [Tex
 }
 
 // A target that ignores case never takes a caseless identifier for another name's, or for any cased
-// one.
+// one, which may be a name that was kept.
 pub proof fn a_caseless_identifier_is_never_confused(
   a: Str,
   b: Str,
   reserved_for_a: [Text],
   reserved_for_b: [Text],
   form_for_b: Form,
+  keep_b: Bool,
 ) {
   claim if mangle(a, reserved_for_a, :caseless) returns first {
-    if mangle(b, reserved_for_b, form_for_b) returns second {
+    if mangle(b, reserved_for_b, form_for_b, keep_b) returns second {
       if first.bytes.equals_no_case_ascii(second) { a == b and form_for_b == :caseless }
     }
   }
