@@ -68,7 +68,53 @@ pub fn only_what_mangle_writes_is_valid(identifier: Str) -> Bool {
   }
 }
 
-// A target that cuts an identifier short never turns it into another.
+// What README.md calls a plain name.
+spec fn is_plain_name(name: [u8]) -> Bool {
+  name.first() is some('a'..='z' | 'A'..='Z')
+    and (every byte in name { byte is 'a'..='z' | 'A'..='Z' | '0'..='9' | '_' })
+    and (every at in 1..name.size { name[at - 1] != '_' or name[at] != '_' })
+    and name.last() != '_'
+}
+
+// `keep_plain` keeps every plain name that isn't reserved or already an identifier.
+pub proof fn a_plain_name_is_kept(name: Str, reserved: [Text]) {
+  require is_plain_name(name) and every word in reserved { word != name }
+  claim if demangle(name) is none { mangle(name, reserved, keep_plain: true) == name }
+}
+
+// It changes no other identifier.
+pub proof fn no_other_identifier_changes(name: Str, reserved: [Text], form: Form) {
+  claim if form == :caseless
+      or not is_plain_name(name)
+      or (any word in reserved { word == name })
+      or demangle(name) is not none {
+    mangle(name, reserved, form, keep_plain: true) == mangle(name, reserved, form)
+  }
+
+  mangler.has_one_padding(name, reserved, form, true, false)
+  mangler.has_one_padding(name, reserved, form, false, true)
+}
+
+// For `demangle`, it adds the plain names, and changes no other answer.
+pub proof fn just_the_plain_names_are_added(text: Str) {
+  claim if is_plain_name(text) and demangle(text) is none {
+    demangle(text, keep_plain: true) == text
+  } else {
+    demangle(text, keep_plain: true) == demangle(text)
+  }
+}
+
+// A name that can be kept is readable already, so a log scan leaves it alone.
+pub proof fn a_kept_name_is_left_alone(name: Str) {
+  require is_plain_name(name)
+  claim if demangle(name) is none { demangle_log_bytes(name) == name }
+
+  prove logs.word_end(name, 0) == name.size
+
+  mangler.has_no_start(name, 1, name.size)
+}
+
+// A target that cuts an identifier short never turns it into another, unless names are kept.
 pub proof fn no_shorter_start_is_valid(identifier: Str, shorter: Str) {
   require identifier.starts_with(shorter) and shorter.size < identifier.size
   claim demangle(identifier) is none or demangle(shorter) is none

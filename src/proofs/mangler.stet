@@ -19,6 +19,27 @@ proof fn has_one_exact_end(identifier: Str, shorter: Str, form: Form) {
   claim demangle_exactly(identifier, form) is none or demangle_exactly(shorter, form) is none
 }
 
+// If one call padded more than the other, the shorter identifier would have to be reserved.
+internal proof fn has_one_padding(
+  name: Str,
+  reserved: [Text],
+  form: Form,
+  keep_a: Bool,
+  keep_b: Bool,
+) {
+  claim if not can_keep(name, reserved, form) {
+    mangle(name, reserved, form, keep_a).size <= mangle(name, reserved, form, keep_b).size
+  }
+
+  if not can_keep(name, reserved, form) {
+    a = mangle(name, reserved, form, keep_a)
+    b = mangle(name, reserved, form, keep_b)
+    if a.size > b.size {
+      prove a.bytes[..b.size - 1] + [format.end_code(form)] == b.bytes
+    }
+  }
+}
+
 // Bytes where no identifier starts are kept.
 internal proof fn has_no_start(log: [u8], start: Int, end: Int) {
   require 0 <= start <= end <= log.size
