@@ -109,8 +109,6 @@ pub proof fn a_kept_name_is_left_alone(name: Str) {
   require is_plain_name(name)
   claim if demangle(name) is none { demangle_log_bytes(name) == name }
 
-  prove logs.word_end(name, 0) == name.size
-
   mangler.has_no_start(name, 1, name.size)
 }
 
