@@ -15,9 +15,9 @@ Add it with `stet add PATH_TO_THIS_FOLDER tools/mangler`, and then:
 
 | Call | What it returns |
 |-|-|
-| `mangle(name, reserved = [], form = :cased)` | The name's identifier, which isn't one of the reserved words. Any text is a name, so it doesn't fail. For a target that ignores case, the form is `:caseless`. |
-| `mangle_within(name, limit, reserved = [], form = :cased)` | The same identifier, if it has at most `limit` characters, padding included. Otherwise it fails with `TooLong { name, needed, limit }`. |
-| `demangle(identifier)` | The name, exactly as it was given, or none if the identifier isn't valid. It reads either form, and needs no reserved words. |
+| `mangle(name, reserved = [], form = :cased, keep_plain = false)` | The name's identifier, which isn't one of the reserved words. Any text is a name, so it doesn't fail. For a target that ignores case, the form is `:caseless`. |
+| `mangle_within(name, limit, reserved = [], form = :cased, keep_plain = false)` | The same identifier, if it has at most `limit` characters, padding included. Otherwise it fails with `TooLong { name, needed, limit }`. |
+| `demangle(identifier, keep_plain = false)` | The name, exactly as it was given, or none if the identifier isn't valid. It reads either form, and needs no reserved words. |
 | `demangle_log(log)` | The log, with each complete valid identifier of either form replaced by its name. A long log can be passed a line at a time. |
 | `demangle_log_bytes(log)` | The same, for a log that may not be UTF-8. |
 
@@ -28,6 +28,29 @@ No other prefix is read. Two underscores, a letter or a digit make a longer word
 A hostile log can grow 600 times, since a name can be 100 times as long as its identifier, and an escape six times as long as its character. Scanning it can take twice that much memory. So if you don't trust a log, pass it a line at a time, and limit the length of a line.
 
 demo/main.stet is a program to start from, which `stet build demo/main.stet -o tmp/demo` builds.
+
+## Keeping plain names
+With `keep_plain`, a name such as `main` or `order_line` is its own identifier:
+
+    import tools/mangler
+
+    const keywords: List<Text> = ["int", "struct"]
+
+    fn main() {
+      // This prints main, order_line, Mg_4shopD4ItemE and Mg_3intE.
+      for name in ["main", "order_line", "shop.Item", "int"] {
+        Console.print(mangler.mangle(name, keywords, keep_plain: true))
+      }
+
+      // Decoding needs the option too, or it refuses a name that was kept.
+      if mangler.demangle("main", keep_plain: true) is some(name) { Console.print(name) }
+    }
+
+A name is plain if it starts with an ASCII letter, has only ASCII letters, digits and underscores, never has two underscores in a row, and doesn't end with one. Any other name gets the identifier that it gets without the option, and so do two kinds of plain name:
+- **A reserved word.** List every name that the target has a use for, such as `printf`, since no prefix keeps yours apart from them. Leave `main` out if you want it kept.
+- **One that's already a valid identifier** of either form. `Mg_4mainE` stands for `main`, so as a name it gets `Mg_9Mg_4mainEE`.
+
+The option has no effect on the caseless form, and a limit applies to the identifier that results. The log scans don't need it. With it, `demangle` can't tell that an identifier was damaged or cut short if what's left is plain, so `Mg_4mai` decodes to `Mg_4mai`.
 
 ## A database that ignores case and allows 63 characters
 Ask for the caseless form, and give the limit:
@@ -56,7 +79,7 @@ A caseless identifier keeps its name's case, and is read whatever the database d
 There's no limit on a name's length or nesting unless you give one, and nothing is ever cut or hashed to fit. A limit of zero or less refuses every name. A refusal prints as `identifier too long (needs 77 characters, limit is 63) for the name '…'`.
 
 ## The cased form
-An identifier is `Mg_`, then the codes below, then `E`.
+Unless it's a name that was kept, an identifier is `Mg_`, then the codes below, then `E`.
 
 | In the name | In the identifier | Example |
 |-|-|-|
@@ -98,17 +121,18 @@ Words, pieces, their numbers and the rule of 100 times are as in the cased form,
 ## How sure it is
 **Proved,** for every input and both forms, so long as memory doesn't run out. The claims are in mangler.stet and proved.stet.
 - All five calls end, and none panics, whatever the name, identifier or log.
-- `demangle` returns the original name for whatever `mangle` returns. Different names never share an identifier, even with different reserved words or forms.
+- `demangle` returns the original name for whatever `mangle` returns, if both have `keep_plain` or neither does. Different names never share an identifier, even with different reserved words or forms, or if just one has `keep_plain`.
 - A caseless identifier has no capitals, and decodes to its name with its letters in any case. Even with case ignored, it never equals another name's, a cased identifier or a reserved word.
-- `demangle` accepts nothing but what `mangle` writes for that name, given some list of reserved words, apart from the case of a caseless identifier's letters. No shorter start of a valid identifier is valid.
+- Without `keep_plain`, `demangle` accepts nothing but what `mangle` writes for that name, given some list of reserved words, apart from the case of a caseless identifier's letters. No shorter start of a valid identifier is valid.
+- With `keep_plain`, the cased form keeps every plain name that isn't reserved or already a valid identifier, and no other identifier changes. `demangle` then also returns each plain name that it would have refused, and no other answer changes. A log that's just a kept name is left alone.
 - An identifier starts with a letter, has only ASCII letters, digits and underscores, never has two underscores in a row or one at its end, and isn't a reserved word. It has no more padding than it needs.
 - `mangle_within` returns just what `mangle` does if that's no longer than the limit. Otherwise it fails, with the name, that identifier's length and the limit.
 - A piece is swapped for a reference only if that's shorter, and an identifier without padding is never longer than it would be with no references.
 - A name never has more than 100 times as many bytes as its identifier.
-- In a log, a run of ASCII letters, digits and underscores is replaced by its name exactly when `demangle` accepts it. If the run is one underscore and then something that `demangle` accepts, it becomes that underscore and then the name. Every other byte is kept, in order. The last letter or digit of a terminal code, such as one that sets a color, doesn't count as part of a run that follows it. A name's characters that are unsafe to print are shown as escapes.
+- In a log, a run of ASCII letters, digits and underscores is replaced by its name exactly when `demangle` accepts it without `keep_plain`. If the run is one underscore and then something that `demangle` accepts, it becomes that underscore and then the name. Every other byte is kept, in order. The last letter or digit of a terminal code, such as one that sets a color, doesn't count as part of a run that follows it. A name's characters that are unsafe to print are shown as escapes.
 - No identifier can add or remove a newline, a carriage return or any other byte below the space. A log gives the same result if it's passed a line at a time.
 
-`mangle` also decodes its own answer on every call, and would panic if that weren't the name. It's proved that this never happens. src/codes.stet says how that proof is put together.
+`mangle` also decodes its own answer whenever it doesn't keep the name, and would panic if that weren't the name. It's proved that this never happens. src/codes.stet says how that proof is put together.
 
 **Only tested**
 - That identifiers follow the formats above, and use every reference that they should. The proofs show that the two directions agree, and would still hold for some other formats. So tests/model.tests compares identifiers with a plain version in tests/plain.tests, on names of every shape, and tests/growth.tests tries the rule of 100 times at its edge.
