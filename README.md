@@ -121,16 +121,21 @@ Words, pieces, their numbers and the rule of 100 times are as in the cased form,
 ## How sure it is
 **Proved,** for every input and both forms, so long as memory doesn't run out. The claims are in mangler.stet and proved.stet.
 - All five calls end, and none panics, whatever the name, identifier or log.
-- `demangle` returns the original name for whatever `mangle` returns, if both have `keep_plain` or neither does. Different names never share an identifier, even with different reserved words or forms, or if just one has `keep_plain`.
-- A caseless identifier has no capitals, and decodes to its name with its letters in any case. Even with case ignored, it never equals another name's, a cased identifier or a reserved word.
-- Without `keep_plain`, `demangle` accepts nothing but what `mangle` writes for that name, given some list of reserved words, apart from the case of a caseless identifier's letters. No shorter start of a valid identifier is valid.
-- With `keep_plain`, the cased form keeps every plain name that isn't reserved or already a valid identifier, and no other identifier changes. `demangle` then also returns each plain name that it would have refused, and no other answer changes. A log that's just a kept name is left alone.
+- `demangle` returns the original name for whatever `mangle` returns, if both have `keep_plain` or neither does.
+- Different names never share an identifier, even with different reserved words or forms, or if just one has `keep_plain`.
 - An identifier starts with a letter, has only ASCII letters, digits and underscores, never has two underscores in a row or one at its end, and isn't a reserved word. It has no more padding than it needs.
+- A caseless identifier has no capitals, and decodes to its name with its letters in any case. Even with case ignored, it never equals another name's, a cased identifier or a reserved word.
+- Without `keep_plain`, `demangle` refuses an identifier that's cut short. It accepts only what `mangle` could have written, though a caseless identifier's letters may be in any case.
+- With `keep_plain`, the cased form keeps every plain name that isn't reserved or already a valid identifier, and no other identifier changes. `demangle` then also returns each plain name that it would have refused, and no other answer changes.
 - `mangle_within` returns just what `mangle` does if that's no longer than the limit. Otherwise it fails, with the name, that identifier's length and the limit.
 - A piece is swapped for a reference only if that's shorter, and an identifier without padding is never longer than it would be with no references.
 - A name never has more than 100 times as many bytes as its identifier.
-- In a log, a run of ASCII letters, digits and underscores is replaced by its name exactly when `demangle` accepts it without `keep_plain`. If the run is one underscore and then something that `demangle` accepts, it becomes that underscore and then the name. Every other byte is kept, in order. The last letter or digit of a terminal code, such as one that sets a color, doesn't count as part of a run that follows it. A name's characters that are unsafe to print are shown as escapes.
-- No identifier can add or remove a newline, a carriage return or any other byte below the space. A log gives the same result if it's passed a line at a time.
+
+These are proved of logs. Here a word is a whole run of ASCII letters, digits and underscores.
+- A word is replaced by its name if `demangle` accepts it without `keep_plain`. It may have one underscore in front, which stays. Every other byte is kept, in order, so a kept name is left alone.
+- A word may start right after a terminal code, such as one that sets a color. But the code's last letter can itself be taken for the start of an identifier, which damages both the code and the word. So `ESC [m` and then the kept name `gq_1ae` are read as `ESC [` and `mgq_1ae`.
+- A name's characters that are unsafe to print are shown as escapes. No identifier can add or remove a newline, a carriage return or any other byte below the space.
+- A log gives the same result if it's passed a line at a time.
 
 `mangle` also decodes its own answer whenever it doesn't keep the name, and would panic if that weren't the name. It's proved that this never happens. src/codes.stet says how that proof is put together.
 
