@@ -115,6 +115,17 @@ fn expect_becomes(log: Str, readable: Str) {
   expect demangle_log_bytes(log) == readable.bytes
 }
 
+test "a terminal code's last letter never starts an identifier" {
+  log = "\u{1b}" + each("[mgq_1ae", "[Mg_1aE", "[31;Mg_1aE", "(Mg_1aE")
+  expect_becomes(log, log)
+}
+
+test "an identifier right after a whole code is read, even if the code ends as a prefix starts" {
+  expect_becomes("\u{1b}[mmgq_1ae", "\u{1b}[ma")
+  expect_becomes("\u{1b}[1mMg_4mainE", "\u{1b}[1mmain")
+  expect_becomes("\u{1b}[m_Mg_4mainE", "\u{1b}[m_main")
+}
+
 test "an Apple linker's error is made readable, whole or a line at a time" {
   log = [
     "error: undefined symbol: _Mg_4shopD3MapL4TextC4ListLRdGGE",
