@@ -143,6 +143,13 @@ pub proof fn a_log_can_be_split_at_any_line(log: [u8], at: Size) {
   a_log_can_be_split(log, at)
 }
 
+// A terminal code comes through whole, and the text on one side of it has no effect on the other.
+pub proof fn a_terminal_code_is_kept(log: [u8], start: Size, end: Size) {
+  require logs.is_terminal_code(log, start, end)
+  claim demangle_log_bytes(log)
+    == demangle_log_bytes(log[..start]) + log[start..end] + demangle_log_bytes(log[end..])
+}
+
 // With the laws above, this says that an identifier in quotes or between spaces becomes its name,
 // unless the name has a character that's unsafe to print.
 pub fn an_identifier_becomes_its_name(identifier: Str) -> Bool {

@@ -1,0 +1,43 @@
+// Compares what a terminal would do with a log before and after a scan.
+
+import mangler { demangle_log_bytes }
+
+// How much of a terminal code has been read.
+type State = text | escape | intermediates | parameters
+
+// Reads the bytes one at a time, as a terminal does, and shares none of the package's code.
+fn terminal_codes(log: [u8]) -> List<List<u8>> {
+  var codes = List<List<u8>>(), state: State = :text, start = 0
+  for at, byte in log {
+    if byte == 0x1b { start = at }
+    is_last = byte.is_letter() or (byte.is_digit() and state != :parameters)
+    if state != :text and is_last { codes.push(copy log[start..=at]) }
+    state = match byte {
+      0x1b => :escape
+      '[' if state == :escape => :parameters
+      ' '..='?' if state == :parameters => :parameters
+      ' '..='/' if state != :text => :intermediates
+      else => :text
+    }
+  }
+
+  codes
+}
+
+// Every log of one to four of these parts.
+fn logs_of(parts: [List<u8>]) -> List<List<u8>> {
+  var logs = List<List<u8>>(), longest: List<List<u8>> = [[]]
+  for _ in 0..4 {
+    longest = longest.flat_map(log => parts.map(part => log + part))
+    logs.extend(longest)
+  }
+
+  logs
+}
+
+test "a scan leaves every terminal code as it was" {
+  parts = "\u{1b}|\u{1b}[|(|1|;|m|M|_| |g_1aE|gq_1ae|GQ_1AE|Mg_1aE".bytes.split('|')
+  for log in logs_of(parts.map(part => copy part)) {
+    expect terminal_codes(demangle_log_bytes(log)) == terminal_codes(log)
+  }
+}
