@@ -23,7 +23,8 @@ form (`mgq_…`). A rule that names neither holds for both.
    underscores, and isn't one of the reserved words.
 4. A repeated piece becomes a reference only when that is shorter.
 5. In a log, every complete valid identifier is made readable, whether it stands alone or behind one
-   underscore that starts the word, and every other byte is kept.
+   underscore that starts the word, and every other byte is kept. A terminal code's last letter
+   belongs to the code, and never starts an identifier.
 6. No log, however damaged or hostile, causes a panic, or takes time or memory that grows faster
    than the log does.
 7. A name is never more than 100 times as long as its identifier.
@@ -36,8 +37,10 @@ form (`mgq_…`). A rule that names neither holds for both.
     one, even when case is ignored.
 11. An identifier given under a limit is never longer than the limit, and is the one that the name
     gets without it. A name is refused only if its identifier is too long.
-12. Without `keep_plain`, every call gives the answer that it gave before there was such an option.
+12. Without `keep_plain`, every name gets the identifier, and every identifier the name, that it got
+    before there was such an option.
 13. `keep_plain` never changes a caseless identifier, or that of a name that isn't plain.
+14. Every terminal code in a log comes through a scan unchanged.
 
 ## Other rules
 - Without `keep_plain`, every name is mangled, even one that's already a legal identifier, so that a
@@ -60,8 +63,8 @@ form (`mgq_…`). A rule that names neither holds for both.
   disappears from a log, and `_Mg_E` becomes `_`. The same goes for `mgq_e`, in any case.
 - A name that's written into a log isn't scanned again, even if it looks like an identifier.
 - A terminal code is `ESC [`, any bytes from the space to `?`, and a letter. Or it's `ESC`, any bytes
-  from the space to `/`, and a letter or a digit. Its last letter is never the start of `Mg_`, or
-  of `mgq_` in any case. So the kept name `gq_1ae`, right after `ESC [1m`, is read as `mgq_1ae`.
+  from the space to `/`, and a letter or a digit. A code that was cut short takes the first letter
+  of an identifier that follows it, so `ESC [31;Mg_1aE` is left alone.
 - In a log, a name's control characters, line and paragraph separators and marks that change the
   text's direction are shown as `\u{a}` and the like, so that a name can't forge a line. So are
   U+10FE80 to U+10FEFF, which Stet uses to stand for bytes. `demangle` returns them as they are.

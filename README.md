@@ -133,7 +133,7 @@ Words, pieces, their numbers and the rule of 100 times are as in the cased form,
 
 These are proved of logs. Here a word is a whole run of ASCII letters, digits and underscores.
 - A word is replaced by its name if `demangle` accepts it without `keep_plain`. It may have one underscore in front, which stays. Every other byte is kept, in order, so a kept name is left alone.
-- A word may start right after a terminal code, such as one that sets a color. But the code's last letter can itself be taken for the start of an identifier, which damages both the code and the word. So `ESC [m` and then the kept name `gq_1ae` are read as `ESC [` and `mgq_1ae`.
+- A word may start right after a terminal code, such as one that sets a color. Every code comes through unchanged, and its last letter never starts an identifier, so `ESC [Mg_1aE` is left alone.
 - A name's characters that are unsafe to print are shown as escapes. No identifier can add or remove a newline, a carriage return or any other byte below the space.
 - A log gives the same result if it's passed a line at a time.
 

@@ -131,7 +131,8 @@ pub proof fn a_log_can_be_split(log: [u8], at: Size) {
   claim demangle_log_bytes(log)
     == demangle_log_bytes(log[..at]) + [log[at]] + demangle_log_bytes(log[at + 1..])
 
-  mangler.splits(log, at, 0)
+  mangler.ignores_after(log, at, 0)
+  mangler.ignores_before(log, at + 1, at + 1)
 }
 
 // A line ending is never inside one, so a log can be passed a line at a time.
@@ -148,6 +149,10 @@ pub proof fn a_terminal_code_is_kept(log: [u8], start: Size, end: Size) {
   require logs.is_terminal_code(log, start, end)
   claim demangle_log_bytes(log)
     == demangle_log_bytes(log[..start]) + log[start..end] + demangle_log_bytes(log[end..])
+
+  mangler.ignores_after(log, start, 0)
+  mangler.has_no_start(log, start, end)
+  mangler.ignores_before(log, end, end)
 }
 
 // With the laws above, this says that an identifier in quotes or between spaces becomes its name,

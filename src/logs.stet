@@ -21,11 +21,13 @@ pub spec fn word_end(log: [u8], start: Int) -> Int {
   if start < log.size and is_word_byte(log[start]) { word_end(log, start + 1) } else { start }
 }
 
-// An identifier has to start its word, or be behind one underscore that does.
+// An identifier has to start its word, or be behind one underscore that does. A terminal code's
+// last letter belongs to the code.
 pub spec fn can_start_identifier(log: [u8], at: Int) -> Bool {
   require 0 <= at <= log.size
 
-  can_start_word(log, at) or (log[at - 1] == '_' and can_start_word(log, at - 1))
+  (can_start_word(log, at) or (log[at - 1] == '_' and can_start_word(log, at - 1)))
+    and every start in 0..at { not is_terminal_code(log, start, at + 1) }
 }
 
 // Whether a word that started here wouldn't be the rest of a longer one.
@@ -53,7 +55,7 @@ pub spec fn is_terminal_code(log: [u8], start: Int, end: Int) -> Bool {
 }
 
 // The scan isn't in the middle of a word, unless it has passed just the underscore before a prefix.
-// Nor is it in a terminal code that an identifier could follow.
+// Nor is it in a terminal code.
 pub spec fn is_between_tokens(log: [u8], at: Int) -> Bool {
   require 0 <= at <= log.size
 
@@ -62,9 +64,7 @@ pub spec fn is_between_tokens(log: [u8], at: Int) -> Bool {
       or can_start_word(log, at)
       or (can_start_identifier(log, at) and has_prefix_at(log, at)))
     and every start in 0..at {
-      every end in at + 1..log.size + 1 {
-        if is_terminal_code(log, start, end) { has_prefix_at(log, end - 1) }
-      }
+      every end in at + 1..log.size + 1 { not is_terminal_code(log, start, end) }
     }
 }
 
@@ -99,9 +99,7 @@ fn terminal_code_end(log: [u8], start: Size) -> Size? {
   require start < log.size
   claim if result is some(end) { is_terminal_code(log, start, end) }
   claim every end in 0..log.size + 1 {
-    if is_terminal_code(log, start, end) {
-      result == end or (result is none and has_prefix_at(log, end - 1))
-    }
+    if is_terminal_code(log, start, end) { result == end }
   }
 
   if log[start] != escape { return none }
@@ -114,10 +112,7 @@ fn terminal_code_end(log: [u8], start: Size) -> Size? {
 
   // After a bracket, any digits have been skipped.
   byte = try log.get(last)
-  if not byte.is_letter() and not byte.is_digit() { return none }
-
-  // A code that was cut short mustn't take the first letter of an identifier that follows it.
-  if format.form_of(log[last..]) is not none { none } else { last + 1 }
+  if byte.is_letter() or byte.is_digit() { last + 1 } else { none }
 }
 
 // Anyone who can get text into a log can make up an identifier. So a character that could forge a

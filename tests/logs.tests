@@ -6,7 +6,7 @@ test "every identifier in a log is made readable" {
 }
 
 test "an identifier may touch anything that couldn't be part of it" {
-  before = each("", " ", ".", "::", "找不到", "\u{1b}")
+  before = each("", " ", ".", "::", "找不到", "\u{1b}=")
   after = each("", "\n", "+0x1c", ".cold", "。")
   expect demangle_log("{before}Mg_1aD1bE{after}") == "{before}a.b{after}"
 }
@@ -63,15 +63,15 @@ test "a letter isn't part of a terminal code that has already ended" {
 
 test "a color code that's cut short is left alone" {
   broken = each("\u{1b}", "\u{1b}[", "\u{1b}[31;")
-  expect demangle_log("{broken} Mg_1aE {broken}") == "{broken} a {broken}"
+  expect demangle_log("{broken}\tMg_1aE {broken}") == "{broken}\ta {broken}"
 }
 
-test "a color code that's cut short doesn't take an identifier's first letter as its last" {
-  broken = each("\u{1b}", "\u{1b}(", "\u{1b}[", "\u{1b}[31;", "\u{1b}[?")
-  expect demangle_log("{broken}Mg_1aE") == "{broken}a"
+test "a color code that's cut short takes an identifier's first letter as its last" {
+  // A space doesn't end a code.
+  broken = each("\u{1b}", "\u{1b}(", "\u{1b}[", "\u{1b}[31;", "\u{1b}[?") + each("", " ")
+  expect demangle_log("{broken}Mg_1aE") == "{broken}Mg_1aE"
   expect demangle_log("{broken}MMg_1aE") == "{broken}Ma"
 
-  // The digit makes this part of a longer word.
   expect demangle_log("\u{1b}[31Mg_1aE") == "\u{1b}[31Mg_1aE"
 }
 

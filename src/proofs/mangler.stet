@@ -70,46 +70,40 @@ proof fn stays_utf8(log: [u8], at: Int) {
   }
 }
 
-// `log[cut]` isn't part of a word or of a terminal code.
-spec fn is_cut(log: [u8], cut: Int) -> Bool {
-  0 <= cut < log.size and not logs.is_word_byte(log[cut]) and every start in 0..cut + 1 {
-    every end in cut + 1..log.size + 1 { not logs.is_terminal_code(log, start, end) }
-  }
-}
-
-internal proof fn splits(log: [u8], cut: Int, at: Int) {
-  require is_cut(log, cut), 0 <= at <= cut
+// What comes before a byte that isn't part of a word is read as if it were the whole log.
+internal proof fn ignores_after(log: [u8], cut: Int, at: Int) {
+  require 0 <= at <= cut < log.size, not logs.is_word_byte(log[cut])
   decreases cut - at
 
   spec before = log[..cut]
-  claim readable(log, at) == readable(before, at) + [log[cut]] + readable(log[cut + 1..], 0)
+  claim readable(log, at) == readable(before, at) + readable(log, cut)
 
-  if at == cut {
-    forgets_before(log, cut, cut + 1)
-  } else {
-    end = word_end(log, at)
+  if at == cut { return }
+  end = word_end(log, at)
 
-    // Only the bytes before `at` decide this.
-    prove can_start_identifier(log, at) == can_start_identifier(before, at)
-    splits(log, cut, at + 1)
-    if end > at { splits(log, cut, end) }
-  }
+  // Only the bytes up to `at` decide this.
+  prove can_start_identifier(log, at) == can_start_identifier(before, at)
+  ignores_after(log, cut, at + 1)
+  if end > at { ignores_after(log, cut, end) }
 }
 
-// What follows a cut is read as if it were the whole log.
-proof fn forgets_before(log: [u8], cut: Int, at: Int) {
-  require is_cut(log, cut), cut < at <= log.size
+// So is what comes after a place where a word can start, unless that's inside a terminal code.
+internal proof fn ignores_before(log: [u8], cut: Int, at: Int) {
+  require 0 <= cut <= at <= log.size, logs.can_start_word(log, cut)
+  require every start in 0..cut {
+    every end in cut + 1..log.size + 1 { not logs.is_terminal_code(log, start, end) }
+  }
+
   decreases log.size - at
 
-  spec shift = cut + 1
-  spec after = log[shift..]
-  claim readable(log, at) == readable(after, at - shift)
+  spec after = log[cut..]
+  claim readable(log, at) == readable(after, at - cut)
 
   if at == log.size { return }
   end = word_end(log, at)
-  prove can_start_identifier(log, at) == can_start_identifier(after, at - shift)
-  forgets_before(log, cut, at + 1)
-  if end > at { forgets_before(log, cut, end) }
+  prove can_start_identifier(log, at) == can_start_identifier(after, at - cut)
+  ignores_before(log, cut, at + 1)
+  if end > at { ignores_before(log, cut, end) }
 }
 
 internal proof fn keeps_controls(log: [u8], at: Int) {
