@@ -1,4 +1,4 @@
-import mangler { Form, demangle_log, demangle_log_bytes, mangle }
+import mangler { Form, demangle, demangle_log, demangle_log_bytes, mangle }
 
 test "every identifier in a log is made readable" {
   log = "a.c:3: undefined `Mg_4shopD3MapL4TextC4ListLRdGGE'\r\n  in Mg_4mainXE(Mg_U4caf_IzE*)\n"
@@ -124,6 +124,21 @@ test "an identifier right after a whole code is read, even if the code ends as a
   expect_becomes("\u{1b}[mmgq_1ae", "\u{1b}[ma")
   expect_becomes("\u{1b}[1mMg_4mainE", "\u{1b}[1mmain")
   expect_becomes("\u{1b}[m_Mg_4mainE", "\u{1b}[m_main")
+}
+
+test "a name can't finish a control that the log starts" {
+  expect_becomes("\u{1b}Mg_U3_Dn2JE", "\u{1b}Mg_U3_Dn2JE")
+}
+
+test "the bytes around the empty name's identifier don't join" {
+  log = concat([[0xe2, 0x80], "Mg_E", [0xae]])
+  expect demangle_log_bytes(log) == log
+}
+
+test "the empty name's identifier is left alone, but still decodes" {
+  expect_becomes("Mg_E Mg_XE _Mg_E mgq_e MGQ_XE", "Mg_E Mg_XE _Mg_E mgq_e MGQ_XE")
+  expect_becomes("Mg_E Mg_DE Mg_1aE", "Mg_E . a")
+  expect demangle("Mg_E") == ""
 }
 
 test "an Apple linker's error is made readable, whole or a line at a time" {
