@@ -155,6 +155,11 @@ pub proof fn a_terminal_code_is_kept(log: [u8], start: Size, end: Size) {
   mangler.ignores_before(log, end, end)
 }
 
+// With the laws above, this says that no word vanishes, so the bytes on each side of one can't join.
+pub proof fn nothing_vanishes(log: [u8]) {
+  claim demangle_log_bytes(log).is_empty() == log.is_empty()
+}
+
 // With the laws above, this says that an identifier in quotes or between spaces becomes its name,
 // unless the name has a character that's unsafe to print.
 pub fn an_identifier_becomes_its_name(identifier: Str) -> Bool {
