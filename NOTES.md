@@ -24,7 +24,7 @@ form (`mgq_…`). A rule that names neither holds for both.
 4. A repeated piece becomes a reference only when that is shorter.
 5. In a log, every complete valid identifier is made readable, whether it stands alone or behind one
    underscore that starts the word, and every other byte is kept. A terminal code's last letter
-   belongs to the code, and never starts an identifier.
+   belongs to the code, and never starts an identifier. The empty name's identifier is kept as it is.
 6. No log, however damaged or hostile, causes a panic, or takes time or memory that grows faster
    than the log does.
 7. A name is never more than 100 times as long as its identifier.
@@ -41,6 +41,7 @@ form (`mgq_…`). A rule that names neither holds for both.
     before there was such an option.
 13. `keep_plain` never changes a caseless identifier, or that of a name that isn't plain.
 14. Every terminal code in a log comes through a scan unchanged.
+15. A scan never replaces a word by nothing.
 
 ## Other rules
 - Without `keep_plain`, every name is mangled, even one that's already a legal identifier, so that a
@@ -59,8 +60,7 @@ form (`mgq_…`). A rule that names neither holds for both.
   word, and is left alone. Letters of other alphabets and terminal codes may touch it. The one
   exception is a single underscore in front, which is kept, and may stand wherever an identifier may
   start. `demangle` refuses an identifier that has one.
-- A word that's a valid identifier by chance is replaced too. `Mg_E` is the empty name's, so it
-  disappears from a log, and `_Mg_E` becomes `_`. The same goes for `mgq_e`, in any case.
+- A word that's a valid identifier by chance is replaced too. So `Mg_DE` becomes `.`.
 - A name that's written into a log isn't scanned again, even if it looks like an identifier.
 - A terminal code is `ESC [`, any bytes from the space to `?`, and a letter. Or it's `ESC`, any bytes
   from the space to `/`, and a letter or a digit. A code that was cut short takes the first letter

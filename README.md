@@ -25,6 +25,10 @@ Apple's linkers put `_` in front of every symbol. So in a log, a word that's exa
 
 No other prefix is read. Two underscores, a letter or a digit make a longer word, so `__Mg_4mainE` and `x_Mg_4mainE` are left alone. So is an identifier right after the `\n` of a JSON string, so take a message out of its JSON before you scan it.
 
+The empty name has nothing to show, so a log keeps its identifier as it is, in either form, with any padding and behind an underscore. `demangle("Mg_E")` still returns the empty name.
+
+A log's own controls pass through, such as a code that clears the screen. And a name can land inside one that the scan doesn't know, such as a window's title. So if you don't trust a log, clean it after the scan.
+
 A hostile log can grow 600 times, since a name can be 100 times as long as its identifier, and an escape six times as long as its character. Scanning it can take twice that much memory. So if you don't trust a log, pass it a line at a time, and limit the length of a line.
 
 demo/main.stet is a program to start from, which `stet build demo/main.stet -o tmp/demo` builds.
@@ -132,7 +136,7 @@ Words, pieces, their numbers and the rule of 100 times are as in the cased form,
 - A name never has more than 100 times as many bytes as its identifier.
 
 These are proved of logs. Here a word is a whole run of ASCII letters, digits and underscores.
-- A word is replaced by its name if `demangle` accepts it without `keep_plain`. It may have one underscore in front, which stays. Every other byte is kept, in order, so a kept name is left alone.
+- A word is replaced by its name if `demangle` accepts it without `keep_plain`, and the name isn't empty. It may have one underscore in front, which stays. Every other byte is kept, in order, so a kept name is left alone. No word is replaced by nothing.
 - A word may start right after a terminal code, such as one that sets a color. Every code comes through unchanged, and its last letter never starts an identifier, so `ESC [Mg_1aE` is left alone.
 - A name's characters that are unsafe to print are shown as escapes. No identifier can add or remove a newline, a carriage return or any other byte below the space.
 - A log gives the same result if it's passed a line at a time.
@@ -143,4 +147,5 @@ These are proved of logs. Here a word is a whole run of ASCII letters, digits an
 - That identifiers follow the formats above, and use every reference that they should. The proofs show that the two directions agree, and would still hold for some other formats. So tests/model.tests compares identifiers with a plain version in tests/plain.tests, on names of every shape, and tests/growth.tests tries the rule of 100 times at its edge.
 - That caseless identifiers are compact (tests/caseless.tests), and the words of a refusal's message (tests/limits.tests).
 - Which characters are unsafe to print, apart from those below the space, and the digits of their escapes. That includes Unicode's other line endings, such as U+2028. tests/logs.tests tries every character.
+- That a scan makes no terminal code or unsafe character that the log didn't have (tests/controls.tests).
 - That huge names and hostile logs are handled quickly (test/large.stet), and that refusing a forged identifier takes little more memory than accepting a valid one (src/decoder.tests). Nothing is proved about time or memory.

@@ -218,7 +218,7 @@ fn is_ending(text: [u8], form: Form) -> Bool {
 // Returns the log with each identifier of either form replaced by its name. An identifier counts
 // only if it's whole and valid, and isn't part of a longer run of ASCII letters, digits and
 // underscores. The run may start with one underscore, as a symbol from Apple's linkers does, which
-// is kept.
+// is kept. The empty name has nothing to show, so its identifier is kept too.
 //
 // None spans two lines, so a long log can be passed a line at a time.
 pub fn demangle_log(log: Str) -> Text {
@@ -272,14 +272,14 @@ spec fn readable(log: [u8], at: Int) -> [u8] {
   }
 }
 
-// What `demangle` makes of a part of the log.
+// What `demangle` makes of a part of the log, unless that's the empty name.
 spec fn name_in(log: [u8], start: Int, end: Int) -> Text? {
   require 0 <= start <= end <= log.size
   claim if result is not none { end > start and has_prefix_at(log[start..end], 0) }
 
   if end - start > Size.max_items() { return none }
   word = try log[start..end].utf8()
-  if demangle(word) returns some(name) { return name }
+  if demangle(word) returns some(name) and not name.is_empty() { return name }
   none
 }
 
@@ -287,5 +287,9 @@ fn name_of(token: [u8]) -> Text? {
   claim result == name_in(token, 0, token.size)
 
   // Few tokens have a prefix, so this saves checking that the rest are UTF-8.
-  if format.form_of(token) is not none { demangle(try token.utf8()) } else { none }
+  if format.form_of(token) is none { return none }
+  name = try demangle(try token.utf8())
+
+  // If a word vanished, the bytes on each side of it could join to make a control.
+  if name.is_empty() { none } else { name }
 }

@@ -155,20 +155,22 @@ pub proof fn a_terminal_code_is_kept(log: [u8], start: Size, end: Size) {
   mangler.ignores_before(log, end, end)
 }
 
-// With the laws above, this says that no word vanishes, so the bytes on each side of one can't join.
+// With the laws above, this says that no word vanishes, so the bytes on each side of one can't
+// join.
 pub proof fn nothing_vanishes(log: [u8]) {
   claim demangle_log_bytes(log).is_empty() == log.is_empty()
 }
 
 // With the laws above, this says that an identifier in quotes or between spaces becomes its name,
-// unless the name has a character that's unsafe to print.
+// unless the name has a character that's unsafe to print. The empty name's stays as it is.
 pub fn an_identifier_becomes_its_name(identifier: Str) -> Bool {
   claim result
 
   name = demangle(identifier) else return true
   if name.char_list().any(char => char.is_unsafe_to_print()) { return true }
   proof logs.safe_text_is_shown(name)
-  demangle_log(identifier) == name
+  proof mangler.has_no_start(identifier, 1, identifier.size)
+  demangle_log(identifier) == if name.is_empty() { identifier } else { name }
 }
 
 // A linker's underscore is kept, and the name behind it is shown as it would be without one.
@@ -181,6 +183,10 @@ pub proof fn one_underscore_is_kept(symbol: Str) {
   prove logs.word_end(symbol[1..], 0) == symbol.size - 1
 
   mangler.has_no_start(symbol, 0, 1)
+
+  // These cover the empty name, whose identifier is kept.
+  mangler.has_no_start(symbol, 2, symbol.size)
+  mangler.has_no_start(symbol[1..], 1, symbol.size - 1)
 }
 
 // No other prefix is read, so a word that only ends like an identifier is never changed.

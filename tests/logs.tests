@@ -158,7 +158,7 @@ test "an Apple linker's error is made readable, whole or a line at a time" {
 
 test "one underscore in front is kept, and none is added" {
   expect_becomes(`_Mg_4mainE+0x8 "_Mg_1aXE", _Mg_1aE@8 Mg_1aE`, `_main+0x8 "_a", _a@8 a`)
-  expect_becomes("_Mg_E", "_")
+  expect_becomes("_Mg_E", "_Mg_E")
 }
 
 test "the underscore may stand wherever an identifier may start" {
@@ -200,7 +200,7 @@ test "a log may mix the forms, and have a caseless identifier in any case" {
     "relation \"shop.Item\" and shop.item, _main \u{1b}[1ma\u{1b}[0m Item",
   )
 
-  expect_becomes("Mgq_4_ItEmXe _mGQ_E", "Item _")
+  expect_becomes("Mgq_4_ItEmXe _mGQ_E", "Item _mGQ_E")
 }
 
 test "a cased identifier in another case, or a caseless one in a longer word, is left alone" {
