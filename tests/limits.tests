@@ -71,3 +71,13 @@ test "a name can't forge a line in a refusal's message, and is exact in its fiel
   too_long = refusal("a\nb", 3) else panic("it needs 10")
   expect too_long.name == "a\nb" and "{too_long}".ends_with(`'a\u{a}b'`)
 }
+
+test "a refusal's message tells names apart as a log does" {
+  hidden = refusal("co\u{200b}unt", 5) else panic("it needs 15")
+  expect hidden.name == "co\u{200b}unt"
+  expect "{hidden}"
+    == `identifier too long (needs 15 characters, limit is 5) for the name 'co\u{200b}unt'`
+
+  forged = refusal(`a\u{a}b`, 5) else panic("it needs 19")
+  expect forged.name == `a\u{a}b` and "{forged}".ends_with(`'a\u{5c}u{a}b'`)
+}

@@ -141,6 +141,18 @@ test "the empty name's identifier is left alone, but still decodes" {
   expect demangle("Mg_E") == ""
 }
 
+test "a name's backslash is escaped only where it would look like an escape" {
+  expect_becomes("Mg_U3a_kbE Mg_U7a_Dou_Eta_EvbE", `a\u{a}b a\u{5c}u{a}b`)
+  expect demangle("Mg_U7a_Dou_Eta_EvbE") == `a\u{a}b`
+  expect_becomes("Mg_U8App_DouserE Mg_U2_Do_kE", `App\user \\u{a}`)
+}
+
+test "a character that can't be seen is escaped, but a joiner isn't" {
+  expect_becomes("Mg_U6co_MDnuntE", `co\u{200b}unt`)
+  expect_becomes("Mg_U3a_GrbE Mg_U3a_MGubE Mg_U3a_DSOtbE", `a\u{ad}b a\u{2060}b a\u{feff}b`)
+  expect_becomes("Mg_U3a_MDobE Mg_U3a_MDpbE", "a\u{200c}b a\u{200d}b")
+}
+
 test "an Apple linker's error is made readable, whole or a line at a time" {
   log = [
     "error: undefined symbol: _Mg_4shopD3MapL4TextC4ListLRdGGE",
