@@ -173,6 +173,15 @@ pub fn an_identifier_becomes_its_name(identifier: Str) -> Bool {
   demangle_log(identifier) == if name.is_empty() { identifier } else { name }
 }
 
+// A scan never writes two different names as the same bytes. It doesn't write the empty name.
+pub proof fn different_names_are_shown_differently(a: Str, b: Str) {
+  claim if demangle(a) returns some(first) and demangle(b) returns some(second) {
+    if first != second and not first.is_empty() and not second.is_empty() {
+      demangle_log_bytes(a) != demangle_log_bytes(b)
+    }
+  }
+}
+
 // A linker's underscore is kept, and the name behind it is shown as it would be without one.
 pub proof fn one_underscore_is_kept(symbol: Str) {
   require symbol.starts_with("_") and demangle(symbol[1..]) is not none
