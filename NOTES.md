@@ -1,6 +1,9 @@
 # Notes
 
 ## Open questions
+- A log keeps the empty name's identifier, `Mg_E`, and the name that's spelled `Mg_E` is shown as
+  that too. So a reader can't tell those two apart. Rule 15 is taken to cover the names that a scan
+  writes, and not a word that it leaves alone, since no escape was asked for. Is that enough?
 - The ticket for `keep_plain` says that a plain name's identifier is the name itself. For two kinds
   of plain name that would break a rule below, so they get the identifier that they get without the
   option. Is that what the owner wants?
@@ -41,7 +44,7 @@ form (`mgq_…`). A rule that names neither holds for both.
     before there was such an option.
 13. `keep_plain` never changes a caseless identifier, or that of a name that isn't plain.
 14. Every terminal code in a log comes through a scan unchanged.
-15. A scan never replaces a word by nothing.
+15. A scan never replaces a word by nothing, and never writes two different names as the same bytes.
 
 ## Other rules
 - Without `keep_plain`, every name is mangled, even one that's already a legal identifier, so that a
@@ -54,7 +57,7 @@ form (`mgq_…`). A rule that names neither holds for both.
 - Reserved words are compared exactly for the cased form. For the caseless form, the case of ASCII
   letters is ignored, and that of other letters isn't.
 - A refusal's length counts the padding that the reserved words called for. Its message shows the
-  whole name, with the escapes that it would have in a log. Its `name` field has no escapes.
+  whole name. Its `name` field has no escapes.
 - An identifier with any amount of padding is valid, since some list of reserved words would give it.
 - In a log, an identifier that touches an ASCII letter, digit or underscore is part of a longer
   word, and is left alone. Letters of other alphabets and terminal codes may touch it. The one

@@ -25,6 +25,13 @@ Apple's linkers put `_` in front of every symbol. So in a log, a word that's exa
 
 No other prefix is read. Two underscores, a letter or a digit make a longer word, so `__Mg_4mainE` and `x_Mg_4mainE` are left alone. So is an identifier right after the `\n` of a JSON string, so take a message out of its JSON before you scan it.
 
+In a log, some of a name's characters are shown by their code points, as in `a\u{a}b`:
+- Those that are unsafe to print, such as a newline or a mark that changes the text's direction.
+- U+00AD, U+200B, U+2060 and U+FEFF, which can't be seen. The joiners U+200C and U+200D stay as they are, since Persian and emoji need them.
+- A backslash, if the name's next two characters are `u{`. So the seven characters `a\u{a}b` are shown as `a\u{5c}u{a}b`, and `App\user` as it is.
+
+Other characters that look alike aren't told apart, such as a Latin `a` and a Cyrillic `а`. `demangle` returns every name exactly, with no escapes.
+
 The empty name has nothing to show, so a log keeps its identifier as it is, in either form, with any padding and behind an underscore. `demangle("Mg_E")` still returns the empty name.
 
 A log's own controls pass through, such as a code that clears the screen. And a name can land inside one that the scan doesn't know, such as a window's title. So if you don't trust a log, clean it after the scan.
@@ -80,7 +87,7 @@ Ask for the caseless form, and give the limit:
 
 A caseless identifier keeps its name's case, and is read whatever the database does to its own. It never equals a cased identifier, even with case ignored, so one database can hold both. A cased identifier is read only in its exact case.
 
-There's no limit on a name's length or nesting unless you give one, and nothing is ever cut or hashed to fit. A limit of zero or less refuses every name. A refusal prints as `identifier too long (needs 77 characters, limit is 63) for the name '…'`.
+There's no limit on a name's length or nesting unless you give one, and nothing is ever cut or hashed to fit. A limit of zero or less refuses every name. A refusal prints as `identifier too long (needs 77 characters, limit is 63) for the name '…'`, with the escapes that the name would have in a log.
 
 ## The cased form
 Unless it's a name that was kept, an identifier is `Mg_`, then the codes below, then `E`.
@@ -138,7 +145,8 @@ Words, pieces, their numbers and the rule of 100 times are as in the cased form,
 These are proved of logs. Here a word is a whole run of ASCII letters, digits and underscores.
 - A word is replaced by its name if `demangle` accepts it without `keep_plain`, and the name isn't empty. It may have one underscore in front, which stays. Every other byte is kept, in order, so a kept name is left alone. No word is replaced by nothing.
 - A word may start right after a terminal code, such as one that sets a color. Every code comes through unchanged, and its last letter never starts an identifier, so `ESC [Mg_1aE` is left alone.
-- A name's characters that are unsafe to print are shown as escapes. No identifier can add or remove a newline, a carriage return or any other byte below the space.
+- A name is shown as it is, apart from its escapes, and each escape gives its character's code point. Two different names are never written as the same bytes.
+- No identifier can add or remove a newline, a carriage return or any other byte below the space.
 - A log gives the same result if it's passed a line at a time.
 
 `mangle` also decodes its own answer whenever it doesn't keep the name, and would panic if that weren't the name. It's proved that this never happens. src/codes.stet says how that proof is put together.
@@ -146,6 +154,6 @@ These are proved of logs. Here a word is a whole run of ASCII letters, digits an
 **Only tested**
 - That identifiers follow the formats above, and use every reference that they should. The proofs show that the two directions agree, and would still hold for some other formats. So tests/model.tests compares identifiers with a plain version in tests/plain.tests, on names of every shape, and tests/growth.tests tries the rule of 100 times at its edge.
 - That caseless identifiers are compact (tests/caseless.tests), and the words of a refusal's message (tests/limits.tests).
-- Which characters are unsafe to print, apart from those below the space, and the digits of their escapes. That includes Unicode's other line endings, such as U+2028. tests/logs.tests tries every character.
+- Which characters are escaped, apart from those below the space and the backslash. That includes Unicode's other line endings, such as U+2028. tests/logs.tests tries every character.
 - That a scan makes no terminal code or unsafe character that the log didn't have (tests/controls.tests).
 - That huge names and hostile logs are handled quickly (test/large.stet), and that refusing a forged identifier takes little more memory than accepting a valid one (src/decoder.tests). Nothing is proved about time or memory.

@@ -162,12 +162,12 @@ pub proof fn nothing_vanishes(log: [u8]) {
 }
 
 // With the laws above, this says that an identifier in quotes or between spaces becomes its name,
-// unless the name has a character that's unsafe to print. The empty name's stays as it is.
+// unless the name has something to escape. The empty name's stays as it is.
 pub fn an_identifier_becomes_its_name(identifier: Str) -> Bool {
   claim result
 
   name = demangle(identifier) else return true
-  if name.char_list().any(char => char.is_unsafe_to_print()) { return true }
+  if name.contains(`\u{`) or name.char_list().any(logs.is_always_escaped) { return true }
   proof logs.safe_text_is_shown(name)
   proof mangler.has_no_start(identifier, 1, identifier.size)
   demangle_log(identifier) == if name.is_empty() { identifier } else { name }
@@ -179,6 +179,14 @@ pub proof fn different_names_are_shown_differently(a: Str, b: Str) {
     if first != second and not first.is_empty() and not second.is_empty() {
       demangle_log_bytes(a) != demangle_log_bytes(b)
     }
+  }
+
+  if demangle(a) is some(first) and demangle(b) is some(second) {
+    logs.shown_tells_names_apart(first, second)
+    prove logs.word_end(a, 0) == a.size
+    prove logs.word_end(b, 0) == b.size
+    prove first.is_empty() or demangle_log_bytes(a) == logs.shown(first)
+    prove second.is_empty() or demangle_log_bytes(b) == logs.shown(second)
   }
 }
 

@@ -89,11 +89,12 @@ table is_escaped(code_point: Int) -> Bool {
   0x61c or 0x200e or 0x200f          => true  // Marks of direction
   0x202a..=0x202e or 0x2066..=0x2069 => true  // Changes of direction
   0x10_fe80..=0x10_feff              => true  // Stand-ins for bytes
+  0xad or 0x200b or 0x2060 or 0xfeff => true  // Invisible
   else                               => false
 }
 
 // The claims take the unsafe characters from std, so they'd still hold if it chose others.
-test "just the unsafe characters are escaped, and none grows more than six times" {
+test "just the unsafe and invisible characters are escaped, and none grows more than six times" {
   form = each(Form.all)
   for code_point in 0..0x11_0000 {
     char = Char.of(u32(code_point)) else continue
