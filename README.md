@@ -151,6 +151,16 @@ These are proved of logs. Here a word is a whole run of ASCII letters, digits an
 
 `mangle` also decodes its own answer whenever it doesn't keep the name, and would panic if that weren't the name. It's proved that this never happens. src/codes.stet says how that proof is put together.
 
+Your own claims can rely on the round trip, even with the form, the reserved words and `keep_plain` as parameters:
+
+    pub fn round_trip(name: Str, form: mangler.Form) -> Text? {
+      claim result == name
+
+      mangler.demangle(mangler.mangle(name, ["int"], form))
+    }
+
+test/caller.sh proves that in a separate program. A `proof fn` works too, but only if some ordinary function of yours also calls the package.
+
 **Only tested**
 - That identifiers follow the formats above, and use every reference that they should. The proofs show that the two directions agree, and would still hold for some other formats. So tests/model.tests compares identifiers with a plain version in tests/plain.tests, on names of every shape, and tests/growth.tests tries the rule of 100 times at its edge.
 - That caseless identifiers are compact (tests/caseless.tests), and the words of a refusal's message (tests/limits.tests).

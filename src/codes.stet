@@ -131,6 +131,7 @@ pub spec fn Script.stands_for(self, start: [u8], name: [u8], form: Form) -> Bool
 
 // How many bytes a name's codes would take with no references.
 pub spec fn full_size(name: Str, form: Form) -> Int {
+  require name.size <= Size.max_items()
   decreases name.size
 
   if name.is_empty() { return 0 }

@@ -21,8 +21,10 @@ const digits = ascii_set("0123456789")
 // In the caseless form, the numerals below this stand for A to Z, and code points follow them.
 const capital_count = 26
 
-// What `write` adds, and `read` reads.
+// What `write` adds, and `read` reads. The prover would infer the limit on size here, but not in a
+// program that imports the package. The same goes for the other specs and lemmas that state it.
 pub spec fn spelling(word: Str, form: Form) -> [u8] {
+  require word.size <= Size.max_items()
   claim result.size > 0 and result[0] is 'U' | '0'..='9' by { number_reads_back(word.size, 0) }
   claim word.size <= 4 * result.size by { char_count_is_close(word) }
 

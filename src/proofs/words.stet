@@ -3,6 +3,7 @@ part of words
 pub spec fn joined(chars: [Char]) -> [u8] { chars.flat_map(char => "{char}".bytes) }
 
 pub proof fn joins_back(word: Str) {
+  require word.size <= Size.max_items()
   claim joined(word.chars.remaining()) == word.bytes
   decreases word.size
 
@@ -25,7 +26,7 @@ proof fn ascii_counts(word: [u8]) {
 
 // A word's length can be read, since no digit follows it.
 proof fn has_length(word: Str, form: Form, text: [u8]) {
-  require word.size > 0, text.starts_with(spelling(word, form))
+  require 0 < word.size <= Size.max_items(), text.starts_with(spelling(word, form))
 
   spec has_u = form == :cased and not is_plain(word)
   spec has_escapes = form == :caseless or has_u
