@@ -35,7 +35,7 @@ form (`mgq_…`). A rule that names neither holds for both.
    caseless identifier's letters may be in any case. So any change to the identifier that a name gets
    would stop those already in use from decoding.
 9. Different names never get caseless identifiers that are equal when case is ignored, and each
-   decodes to its exact name however the target changes its case.
+   decodes to its exact name however the target changes its case, so long as its letters stay ASCII.
 10. A caseless identifier has no capitals, doesn't end with an underscore, and never equals a cased
     one, even when case is ignored.
 11. An identifier given under a limit is never longer than the limit, and is the one that the name

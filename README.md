@@ -85,7 +85,9 @@ Ask for the caseless form, and give the limit:
       Console.print(mangler.demangle_log("no such table: MGQ_4SHOPD4_ITEME"))
     }
 
-A caseless identifier keeps its name's case, and is read whatever the database does to its own. It never equals a cased identifier, even with case ignored, so one database can hold both. A cased identifier is read only in its exact case.
+A caseless identifier keeps its name's case, and is read with its own ASCII letters in any case. It never equals a cased identifier, even with case ignored, so one database can hold both. A cased identifier is read only in its exact case.
+
+The letters have to stay ASCII. Under Turkish rules of case, `i` becomes `İ` and `I` becomes `ı`. So a database that follows them may report `MGQ_4SHOPD4_İTEME`, which `demangle` refuses and a scan leaves alone.
 
 There's no limit on a name's length or nesting unless you give one, and nothing is ever cut or hashed to fit. A limit of zero or less refuses every name. A refusal prints as `identifier too long (needs 77 characters, limit is 63) for the name '…'`, with the escapes that the name would have in a log.
 
@@ -135,7 +137,7 @@ Words, pieces, their numbers and the rule of 100 times are as in the cased form,
 - `demangle` returns the original name for whatever `mangle` returns, if both have `keep_plain` or neither does.
 - Different names never share an identifier, even with different reserved words or forms, or if just one has `keep_plain`.
 - An identifier starts with a letter, has only ASCII letters, digits and underscores, never has two underscores in a row or one at its end, and isn't a reserved word. It has no more padding than it needs.
-- A caseless identifier has no capitals, and decodes to its name with its letters in any case. Even with case ignored, it never equals another name's, a cased identifier or a reserved word.
+- A caseless identifier has no capitals, and decodes to its name with its letters in any ASCII case. Even with that case ignored, it never equals another name's, a cased identifier or a reserved word.
 - Without `keep_plain`, `demangle` refuses an identifier that's cut short. It accepts only what `mangle` could have written, though a caseless identifier's letters may be in any case.
 - With `keep_plain`, the cased form keeps every plain name that isn't reserved or already a valid identifier, and no other identifier changes. `demangle` then also returns each plain name that it would have refused, and no other answer changes.
 - `mangle_within` returns just what `mangle` does if that's no longer than the limit. Otherwise it fails, with the name, that identifier's length and the limit.

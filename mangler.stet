@@ -139,8 +139,8 @@ pub fn mangle_within(
 }
 
 // Returns the name that an identifier of either form stands for, or none if `mangle` would never
-// have written it. A caseless identifier's letters may have been changed to any case. It doesn't
-// need the reserved words that the identifier was made with.
+// have written it. A caseless identifier's letters may be in any case, if they're still ASCII. It
+// doesn't need the reserved words that the identifier was made with.
 //
 // With `keep_plain`, a plain name that isn't another name's identifier is returned as it is.
 pub fn demangle(identifier: Str, keep_plain: Bool = false) -> Text? {

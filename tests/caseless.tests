@@ -1,4 +1,4 @@
-import mangler { demangle, mangle }
+import mangler { demangle, demangle_log, demangle_log_bytes, mangle }
 
 fn caseless(name: Str, reserved: [Text] = []) -> Text { mangle(name, reserved, :caseless) }
 
@@ -74,6 +74,13 @@ test "no other spelling is valid" {
   expect demangle(each("mgq_1_4re", "mgq_1_09ze", "mgq_13e", "mgq_1ée", "mgq_1\u{212a}e")) is none
   expect demangle(each("mgq_1tlrage", "mgq_1_tl1_tge", "mgq_1_tlr0age", "mgq_3a.be")) is none
   expect demangle(each("mgq_1aex", "mgq_1aee", "mgq_x1ae", "_mgq_1ae", "mgq1ae")) is none
+}
+
+test "an identifier whose case was changed by Turkish rules is refused" {
+  turkish = each("MGQ_4SHOPD4_İTEME", "mgq_4shopd4_ıteme")
+  expect demangle(turkish, keep_plain: each(false, true)) is none
+  expect demangle_log(turkish) == turkish and demangle_log_bytes(turkish) == turkish.bytes
+  expect demangle("MGQ_4SHOPD4_ITEME") == "shop.Item"
 }
 
 test "an identifier that's cut short isn't valid" {
