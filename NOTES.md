@@ -4,16 +4,6 @@
 - A log keeps the empty name's identifier, `Mg_E`, and the name that's spelled `Mg_E` is shown as
   that too. So a reader can't tell those two apart. Rule 15 is taken to cover the names that a scan
   writes, and not a word that it leaves alone, since no escape was asked for. Is that enough?
-- The ticket for `keep_plain` says that a plain name's identifier is the name itself. For two kinds
-  of plain name that would break a rule below, so they get the identifier that they get without the
-  option. Is that what the owner wants?
-  - A reserved word, such as `int` (rule 3). So `main` is kept only if it isn't listed as reserved.
-  - A name that's already a valid identifier, such as `Mg_4mainE` or `MGQ_4MAINE`. It could be taken
-    for the identifier of `main`, and would decode to that (rules 1, 2 and 10).
-- The same ticket says that a program builds as it is. The option is a last parameter with a
-  default, which breaks one use: a local with no type that holds the bare function, as in
-  `decode = mangler.demangle`, now wants the extra argument. `mangler.demangle(_)` mends it. Only
-  separate calls in place of an option would avoid that. Would the owner rather have those?
 
 ## Rules that must always hold
 An identifier is in the cased form (`Mg_…`, or a plain name that `keep_plain` kept) or the caseless
