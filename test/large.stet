@@ -86,6 +86,20 @@ fn check_logs() {
   check("a log of underscores that lead nowhere", () => demangle_log(underscores) == underscores)
 }
 
+fn check_escapes_and_codes() {
+  name = "\\\\u\{\u{200b}".repeat(1_000_000)
+  shown = `\\u{5c}u{\u{200b}`.repeat(1_000_000)
+  check("a name that needs 2 million escapes", () => demangle_log(mangle(name)) == shown)
+
+  check("a refusal of that name", () => {
+    _ = mangle_within(name, 63) catch too_long { return "{too_long}".ends_with("'{shown}'") }
+    false
+  })
+
+  kept = "Mg_E _MGQ_XE \u{1b}[31;Mg_1aE\u{1b}[mgq_1ae ".repeat(500_000)
+  check("a log of 2 million identifiers that are left alone", () => demangle_log(kept) == kept)
+}
+
 fn check_caseless_logs() {
   name = "shop.Map<Text, List<Text>>"
   line = "2027-01-07T09:00:00Z ERROR: relation \"NAME\" does not exist at character 15\n"
@@ -119,5 +133,6 @@ fn main() {
 
   Console.print("Logs")
   check_logs()
+  check_escapes_and_codes()
   check_caseless_logs()
 }
