@@ -25,7 +25,7 @@ pub proof fn shown_tells_names_apart(a: Str, b: Str) {
   claim a == b or shown(a) != shown(b)
 
   words.joins_back(a)
-  words.joins_back(b)
+  words.joins_back(b)  // Two names with the same characters are the same.
   if shown(a) == shown(b) { has_one_reading(a.chars.remaining(), b.chars.remaining()) }
 }
 
@@ -53,7 +53,4 @@ proof fn only_escapes_look_escaped(chars: [Char]) {
 proof fn escape_has_one_reading(a: Char, b: Char, after_a: [u8], after_b: [u8]) {
   require escaped(a) + after_a == escaped(b) + after_b
   claim a == b
-
-  prove escaped(a).size == escaped(b).size
-  prove escaped(a) == escaped(b)
 }

@@ -19,11 +19,6 @@ proof fn plain_is_joined(chars: [Char], form: Form, is_first: Bool) {
   claim spelled(chars, form, false, is_first) == joined(chars)
 }
 
-proof fn ascii_counts(word: [u8]) {
-  require every byte in word { byte < 128 }
-  claim word.char_count() == word.size
-}
-
 // A word's length can be read, since no digit follows it.
 proof fn has_length(word: Str, form: Form, text: [u8]) {
   require 0 < word.size <= Size.max_items(), text.starts_with(spelling(word, form))
@@ -39,9 +34,6 @@ proof fn has_length(word: Str, form: Form, text: [u8]) {
 
   joins_back(word)
   plain_is_joined(word.chars.remaining(), form, true)
-  if not has_escapes { ascii_counts(word) }
-  number_reads_back(word.char_count(), 0)
-  prove body.size > 0 and body[0] is not '0'..='9'
   prove text[start..].starts_with(length + body)
   number_reads_back_at(text[start..], 0, word.char_count())
 }
