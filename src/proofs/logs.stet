@@ -16,7 +16,14 @@ proof fn safe_chars_are_shown(chars: [Char]) {
   if chars.size > 0 {
     prove words.joined(chars) == "{chars[0]}" + words.joined(chars[1..])
     prove not appears_at(words.joined(chars), `\u{`, 0)
-    prove not is_first_escaped(chars)
+
+    // An ASCII character is its own byte, so the characters don't start with `\u{` either.
+    if chars.size >= 3 and chars[0] == '\\' and chars[1] == 'u' and chars[2] == '{' {
+      prove words.joined(chars[2..]) == `{` + words.joined(chars[3..])
+      prove words.joined(chars[1..]) == "u" + words.joined(chars[2..])
+      prove words.joined(chars) == `\u{` + words.joined(chars[3..])
+    }
+
     safe_chars_are_shown(chars[1..])
   }
 }
