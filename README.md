@@ -32,7 +32,7 @@ In a log, some of a name's characters are shown by their code points, as in `a\u
 
 Other characters that look alike aren't told apart, such as a Latin `a` and a Cyrillic `а`. `demangle` returns every name exactly, with no escapes.
 
-The empty name has nothing to show, so a log keeps its identifier as it is, in either form, with any padding and behind an underscore. `demangle("Mg_E")` still returns the empty name.
+The empty name has nothing to show, so a log keeps its identifier as it is, in either form, with any padding and behind an underscore. `demangle("Mg_E")` still returns the empty name. A scan never writes two different names as the same bytes, but a name that it writes can look like a word that it leaves alone. So `Mg_E Mg_4Mg_EE` becomes `Mg_E Mg_E`.
 
 A log's own controls pass through, such as a code that clears the screen. And a name can land inside one that the scan doesn't know, such as a window's title. So if you don't trust a log, clean it after the scan.
 
