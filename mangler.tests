@@ -72,6 +72,11 @@ test "a comma or a > outside brackets starts a new path, and an unclosed bracket
   expect mangle("<>,<>,.a,.a") == "Mg_LGKLGKD1aKRdE"
 }
 
+test "a :: doesn't divide a word" {
+  expect mangle("std::vec<std::vec, std::map>") == "Mg_U8std_Cg_CgvecLRaCU8std_Cg_CgmapGE"
+  expect demangle("Mg_U8std_Cg_CgvecLRaCU8std_Cg_CgmapGE") == "std::vec<std::vec, std::map>"
+}
+
 test "a reference that would be just as long isn't used" {
   expect mangle("T<T>") == "Mg_1TL1TGE"
   expect mangle("Tt<Tt>") == "Mg_2TtLRaGE"

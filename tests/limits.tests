@@ -33,6 +33,13 @@ test "a caseless identifier is given whole or not at all" {
   expect refusal("a", 7, ["MGQ_1AE"], :caseless) == TooLong { name: "a", needed: 8, limit: 7 }
 }
 
+test "a foreign character counts at the length of its escape" {
+  expect mangle_within("名".repeat(11), 63, form: :caseless) == "mgq_11{"_828p".repeat(11)}e"
+
+  name = "名".repeat(12)
+  expect refusal(name, 63, form: :caseless) == TooLong { name, needed: 67, limit: 63 }
+}
+
 test "with keep_plain, the limit applies to the identifier that results" {
   expect mangle_within("count", 5, keep_plain: true) == "count"
   expect mangle_within("count", 4, keep_plain: true) fails TooLong {
@@ -53,6 +60,12 @@ test "a plain name isn't kept just to make it fit" {
   expect mangle_within("int", 7, ["int"], keep_plain: true) fails TooLong { needed: 8, .. }
   expect mangle_within("Mg_E", 8, keep_plain: true) fails TooLong { needed: 9, .. }
   expect mangle_within("main", 9, [], :caseless, keep_plain: true) fails TooLong { needed: 10, .. }
+}
+
+test "a plain name that's reserved counts with its padding" {
+  reserved: List<Text> = ["int", "Mg_3intE"]
+  expect mangle_within("int", 9, reserved, keep_plain: true) == "Mg_3intXE"
+  expect mangle_within("int", 8, reserved, keep_plain: true) fails TooLong { needed: 9, .. }
 }
 
 test "any name fits its own identifier's length, and no less" (name: Text, form: Form) {

@@ -255,3 +255,22 @@ test "a caseless identifier's name has the same escapes, and is decoded just onc
   expect_becomes(mangle("mgq_1ae"), "mgq_1ae")
   expect demangle_log_bytes(concat([[0xff], "MGQ_1AE", [0xc3]])) == [0xff, 'a', 0xc3]
 }
+
+test "a name that's written can look like a word that's left alone" {
+  expect_becomes("Mg_E Mg_4Mg_EE", "Mg_E Mg_E")
+  expect demangle("Mg_4Mg_EE") == "Mg_E"
+}
+
+test "a name isn't quoted for the JSON or HTML that it lands in" {
+  expect_becomes(`{"symbol": "Mg_3LitLU3_Bia_BiGE"}`, `{"symbol": "Lit<"a">"}`)
+  expect_becomes("<p>Mg_4ListL6scriptGE</p>", "<p>List<script></p>")
+}
+
+test "a color inside a word splits it" {
+  expect_becomes("Mg_4\u{1b}[1mmain\u{1b}[0mE", "Mg_4\u{1b}[1mmain\u{1b}[0mE")
+  expect_becomes("Mg_9\u{1b}[1mMg_4mainE\u{1b}[0mE", "Mg_9\u{1b}[1mmain\u{1b}[0mE")
+}
+
+test "an identifier in a window's title is read" {
+  expect_becomes("\u{1b}]0;Mg_4mainE\u{7}", "\u{1b}]0;main\u{7}")
+}
