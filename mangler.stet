@@ -7,6 +7,7 @@ part src/proofs/mangler
 
 import ./src/codes { Script, full_size, is_written_in }
 import ./src/decoder
+import ./src/display
 import ./src/encoder
 import ./src/format { has_prefix_at }
 import ./src/logs { can_start_identifier, word_end }
@@ -105,7 +106,7 @@ pub TooLong is Shown {
   // The name comes last, so that a log that cuts a long message keeps the numbers.
   fn text(self) -> Text {
     "identifier too long (needs {@needed} characters, limit is {@limit}) "
-      + "for the name '{logs.printable(@name)}'"
+      + "for the name '{display.printable(@name)}'"
   }
 }
 
@@ -251,7 +252,12 @@ pub fn demangle_log_bytes(log: [u8]) -> List<u8> {
     token = log[start..end]
     prove name_in(token, 0, token.size) == name_in(log, start, end)
     proof has_no_start(log, start + 1, end)
-    if name_of(token) is some(name) { out.extend(logs.printable(name)) } else { out.extend(token) }
+    if name_of(token) is some(name) {
+      out.extend(display.printable(name))
+    } else {
+      out.extend(token)
+    }
+
     start = end
   }
 
@@ -266,7 +272,7 @@ spec fn readable(log: [u8], at: Int) -> [u8] {
   if at == log.size { return [] }
   end = word_end(log, at)
   if can_start_identifier(log, at) and name_in(log, at, end) is some(name) {
-    logs.shown(name) + readable(log, end)
+    display.shown(name) + readable(log, end)
   } else {
     [log[at]] + readable(log, at + 1)
   }

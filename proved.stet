@@ -1,6 +1,7 @@
 // Laws about more than one call. This file has no "pub module" line, so users can't import it.
 
 import ./mangler { Form, demangle, demangle_log, demangle_log_bytes, mangle }
+import ./src/display
 import ./src/format
 import ./src/logs
 
@@ -167,8 +168,8 @@ pub fn an_identifier_becomes_its_name(identifier: Str) -> Bool {
   claim result
 
   name = demangle(identifier) else return true
-  if name.contains(`\u{`) or name.char_list().any(logs.is_always_escaped) { return true }
-  proof logs.safe_text_is_shown(name)
+  if name.contains(`\u{`) or name.char_list().any(display.is_always_escaped) { return true }
+  proof display.safe_text_is_shown(name)
   proof mangler.has_no_start(identifier, 1, identifier.size)
   demangle_log(identifier) == if name.is_empty() { identifier } else { name }
 }
@@ -182,11 +183,11 @@ pub proof fn different_names_are_shown_differently(a: Str, b: Str) {
   }
 
   if demangle(a) is some(first) and demangle(b) is some(second) {
-    logs.shown_tells_names_apart(first, second)
+    display.shown_tells_names_apart(first, second)
     prove logs.word_end(a, 0) == a.size
     prove logs.word_end(b, 0) == b.size
-    prove first.is_empty() or demangle_log_bytes(a) == logs.shown(first)
-    prove second.is_empty() or demangle_log_bytes(b) == logs.shown(second)
+    prove first.is_empty() or demangle_log_bytes(a) == display.shown(first)
+    prove second.is_empty() or demangle_log_bytes(b) == display.shown(second)
   }
 }
 

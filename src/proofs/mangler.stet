@@ -115,7 +115,7 @@ internal proof fn keeps_controls(log: [u8], at: Int) {
   end = word_end(log, at)
   if can_start_identifier(log, at) and name_in(log, at, end) is some(name) {
     keeps_controls(log, end)
-    prove logs.shown(name).filter(byte => byte < ' ') == []
+    prove display.shown(name).filter(byte => byte < ' ') == []
     prove log[at..end].filter(byte => byte < ' ') == []
     prove log[at..] == log[at..end] + log[end..]
   } else {

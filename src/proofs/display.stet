@@ -1,4 +1,4 @@
-part of logs
+part of display
 
 pub proof fn safe_text_is_shown(name: Str) {
   require not name.contains(`\u{`), every char in name.chars { not is_always_escaped(char) }
