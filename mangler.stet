@@ -9,8 +9,8 @@ import ./src/codes { Script, full_size, is_written_in }
 import ./src/decoder
 import ./src/display
 import ./src/encoder
-import ./src/format { has_prefix_at }
-import ./src/logs { can_start_identifier, word_end }
+import ./src/format
+import ./src/logs
 import ./src/words { legal_bytes }
 
 // `:cased` is for a target that keeps an identifier's case and tells `A` from `a`, and `:caseless`
@@ -223,79 +223,20 @@ fn is_ending(text: [u8], form: Form) -> Bool {
 //
 // None spans two lines, so a long log can be passed a line at a time.
 pub fn demangle_log(log: Str) -> Text {
-  claim result == readable(log, 0)
+  claim result == logs.readable(log, 0)
   claim never panics
   claim terminates
 
-  proof stays_utf8(log, 0)
+  proof logs.stays_utf8(log, 0)
   demangle_log_bytes(log).into_text() else panic("only ASCII is replaced, and only by text")
 }
 
 // Does the same for a log that may not be valid UTF-8.
 pub fn demangle_log_bytes(log: [u8]) -> List<u8> {
-  spec has_no_identifier = every end in 0..log.size + 1 {
-    every first in 0..end { name_in(log, first, end) is none }
-  }
-
-  claim result == readable(log, 0)
-  claim if has_no_identifier { result == log }
+  claim result == logs.readable(log, 0)
+  claim if logs.has_no_identifier(log) { result == log }
   claim never panics
   claim terminates
 
-  var out = List<u8>(), start: Size = 0
-  while start < log.size {
-    invariant start <= log.size and logs.is_between_tokens(log, start)
-    invariant out + readable(log, start) == readable(log, 0)
-    invariant if has_no_identifier { out == log[..start] }
-
-    end = logs.token_end(log, start)
-    token = log[start..end]
-    prove name_in(token, 0, token.size) == name_in(log, start, end)
-    proof has_no_start(log, start + 1, end)
-    if name_of(token) is some(name) {
-      out.extend(display.printable(name))
-    } else {
-      out.extend(token)
-    }
-
-    start = end
-  }
-
-  out
-}
-
-// What the log should become, from `at` on. Each byte is kept, unless an identifier starts there.
-spec fn readable(log: [u8], at: Int) -> [u8] {
-  require 0 <= at <= log.size
-  decreases log.size - at
-
-  if at == log.size { return [] }
-  end = word_end(log, at)
-  if can_start_identifier(log, at) and name_in(log, at, end) is some(name) {
-    display.shown(name) + readable(log, end)
-  } else {
-    [log[at]] + readable(log, at + 1)
-  }
-}
-
-// What `demangle` makes of a part of the log, unless that's the empty name.
-spec fn name_in(log: [u8], start: Int, end: Int) -> Text? {
-  require 0 <= start <= end <= log.size
-  claim if result is not none { end > start and has_prefix_at(log[start..end], 0) }
-
-  if end - start > Size.max_items() { return none }
-  word = try log[start..end].utf8()
-  if demangle(word) returns some(name) and not name.is_empty() { return name }
-  none
-}
-
-fn name_of(token: [u8]) -> Text? {
-  claim result == name_in(token, 0, token.size)
-
-  // Few tokens have a prefix, so this saves checking that the rest are UTF-8.
-  if format.form_of(token) is none { return none }
-  name = try demangle(try token.utf8())
-
-  // If a word vanished, the bytes on each side of it could join to make a control.
-  if name.is_empty() { none } else { name }
+  logs.scan(log)
 }

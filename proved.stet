@@ -110,7 +110,7 @@ pub proof fn a_kept_name_is_left_alone(name: Str) {
   require is_plain_name(name)
   claim if demangle(name) is none { demangle_log_bytes(name) == name }
 
-  mangler.has_no_start(name, 1, name.size)
+  logs.has_no_start(name, 1, name.size)
 }
 
 // A target that cuts an identifier short never turns it into another, unless names are kept.
@@ -132,8 +132,8 @@ pub proof fn a_log_can_be_split(log: [u8], at: Size) {
   claim demangle_log_bytes(log)
     == demangle_log_bytes(log[..at]) + [log[at]] + demangle_log_bytes(log[at + 1..])
 
-  mangler.ignores_after(log, at, 0)
-  mangler.ignores_before(log, at + 1, at + 1)
+  logs.ignores_after(log, at, 0)
+  logs.ignores_before(log, at + 1, at + 1)
 }
 
 // A line ending is never inside one, so a log can be passed a line at a time.
@@ -151,9 +151,9 @@ pub proof fn a_terminal_code_is_kept(log: [u8], start: Size, end: Size) {
   claim demangle_log_bytes(log)
     == demangle_log_bytes(log[..start]) + log[start..end] + demangle_log_bytes(log[end..])
 
-  mangler.ignores_after(log, start, 0)
-  mangler.has_no_start(log, start, end)
-  mangler.ignores_before(log, end, end)
+  logs.ignores_after(log, start, 0)
+  logs.has_no_start(log, start, end)
+  logs.ignores_before(log, end, end)
 }
 
 // With the laws above, this says that no word vanishes, so the bytes on each side of one can't
@@ -170,7 +170,7 @@ pub fn an_identifier_becomes_its_name(identifier: Str) -> Bool {
   name = demangle(identifier) else return true
   if name.contains(`\u{`) or name.char_list().any(display.is_always_escaped) { return true }
   proof display.safe_text_is_shown(name)
-  proof mangler.has_no_start(identifier, 1, identifier.size)
+  proof logs.has_no_start(identifier, 1, identifier.size)
   demangle_log(identifier) == if name.is_empty() { identifier } else { name }
 }
 
@@ -200,11 +200,11 @@ pub proof fn one_underscore_is_kept(symbol: Str) {
   prove logs.word_end(symbol, 1) == symbol.size
   prove logs.word_end(symbol[1..], 0) == symbol.size - 1
 
-  mangler.has_no_start(symbol, 0, 1)
+  logs.has_no_start(symbol, 0, 1)
 
   // These cover the empty name, whose identifier is kept.
-  mangler.has_no_start(symbol, 2, symbol.size)
-  mangler.has_no_start(symbol[1..], 1, symbol.size - 1)
+  logs.has_no_start(symbol, 2, symbol.size)
+  logs.has_no_start(symbol[1..], 1, symbol.size - 1)
 }
 
 // No other prefix is read, so a word that only ends like an identifier is never changed.
@@ -214,12 +214,12 @@ pub proof fn any_other_word_is_left_alone(word: [u8]) {
   require not word.starts_with_no_case_ascii("mgq_") and not word.starts_with_no_case_ascii("_mgq_")
   claim demangle_log_bytes(word) == word
 
-  mangler.has_no_start(word, 0, word.size)
+  logs.has_no_start(word, 0, word.size)
 }
 
 // No identifier can add or remove a newline, or any other byte below the space.
 pub proof fn no_line_is_forged(log: [u8]) {
   claim demangle_log_bytes(log).filter(byte => byte < ' ') == log.filter(byte => byte < ' ')
 
-  mangler.keeps_controls(log, 0)
+  logs.keeps_controls(log, 0)
 }
