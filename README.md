@@ -1,5 +1,5 @@
 # mangler
-A Stet package for code generators. It flattens nested, parameterized names in any alphabet into plain identifiers, turns them back, and makes the ones in an error log readable.
+A Stet package for code generators. It flattens nested, parameterized names in any alphabet into legal identifiers, turns them back, and makes the ones in an error log readable.
 
 Add it with `stet add PATH_TO_THIS_FOLDER tools/mangler`, and then:
 
@@ -164,7 +164,7 @@ Your own claims can rely on the round trip, even with the form, the reserved wor
 test/caller.sh proves that in a separate program. A `proof fn` works too, but only if some ordinary function of yours also calls the package.
 
 **Only tested**
-- That identifiers follow the formats above, and use every reference that they should. The proofs show that the two directions agree, and would still hold for some other formats. So tests/model.tests compares identifiers with a plain version in tests/plain.tests, on names of every shape, and tests/growth.tests tries the rule of 100 times at its edge.
+- That identifiers follow the formats above, and use every reference that they should. The proofs show that the two directions agree, and would still hold for some other formats. So tests/model.tests compares identifiers with a slow model in tests/slow_model.tests, on names of every shape, and tests/growth.tests tries the rule of 100 times at its edge.
 - That caseless identifiers are compact (tests/caseless.tests), and the words of a refusal's message (tests/limits.tests).
 - Which characters are escaped, apart from those below the space and the backslash. That includes Unicode's other line endings, such as U+2028. tests/logs.tests tries every character.
 - That a scan makes no terminal code or unsafe character that the log didn't have (tests/controls.tests).

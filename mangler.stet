@@ -165,7 +165,7 @@ pub fn demangle(identifier: Str, keep_plain: Bool = false) -> Text? {
   if name is none and keep_plain and is_plain(identifier) { identifier } else { name }
 }
 
-// Whether the name has the shape of an identifier that every target accepts.
+// A plain name has the shape of an identifier that every target accepts.
 fn is_plain(name: Str) -> Bool {
   claim result == (format.is_legal(name, :cased) and name.bytes.last() != '_')
 

@@ -104,7 +104,7 @@ pub spec fn part(name: [u8], start: Int, end: Int) -> [u8] {
   if 0 <= start <= end <= name.size { name[start..end] } else { [] }
 }
 
-// Any number of codes. A claim's `every` over a plain List covers only those that code could hold.
+// Any number of codes. A claim's `every` over a bare List covers only those that code could hold.
 pub spec data Script { codes: List<Code> }
 
 // Whether these are an identifier's codes, and a decoder has to accept them.

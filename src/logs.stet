@@ -11,7 +11,7 @@ import ./display
 import ./format { has_prefix_at }
 import ./words { legal_bytes }
 
-const escape: u8 = 0x1b
+const esc_byte: u8 = 0x1b  // ESC, which starts every terminal code.
 
 // What comes before a terminal code's last byte, if the code starts with `ESC [` and if it doesn't.
 const parameter_bytes = ascii_set_where(byte => byte is ' '..='?')
@@ -89,7 +89,7 @@ fn terminal_code_end(log: [u8], start: Size) -> Size? {
     if is_terminal_code(log, start, end) { result == end }
   }
 
-  if log[start] != escape { return none }
+  if log[start] != esc_byte { return none }
   has_bracket = log.get(start + 1) == '['
   last = if has_bracket {
     log.skip(start + 2, parameter_bytes)

@@ -1,8 +1,8 @@
 // Writes and reads one word of a name, such as `Map`, with its length in front.
 //
-// In the cased form, a plain word is written as it is: `3Map`. Any other starts with a U, and each
-// character that isn't an ASCII letter or digit becomes an underscore and its code point:
-// `U4caf_Iz` for `café`. The length counts the word's own characters.
+// In the cased form, a word that needs no escapes is written verbatim: `3Map`. Any other starts
+// with a U, and each character that isn't an ASCII letter or digit becomes an underscore and its
+// code point: `U4caf_Iz` for `café`. The length counts the word's own characters.
 //
 // In the caseless form, any word may have escapes, so none needs a U. The commonest take just one
 // more character: `_m` for `M`, and `_0` for an underscore.
@@ -28,7 +28,10 @@ pub spec fn spelling(word: Str, form: Form) -> [u8] {
   claim result.size > 0 and result[0] is 'U' | '0'..='9' by { number_reads_back(word.size, 0) }
   claim word.size <= 4 * result.size by { char_count_is_close(word) }
 
-  if form == :cased and word.size > 0 and is_plain(word) { return decimal(word.size) + word.bytes }
+  if form == :cased and word.size > 0 and is_verbatim(word) {
+    return decimal(word.size) + word.bytes
+  }
+
   chars = word.chars.remaining()
   (if form == :cased { "U" } else { "" }) + decimal(chars.size) + spelled(chars, form, true, true)
 }
@@ -64,8 +67,8 @@ pub fn write(edit out: Text, word: Str, form: Form) {
   claim out == old out + spelling(word, form)
   claim if is_legal(old out, form) { is_legal(out, form) }
 
-  if form == :cased and is_plain(word) {
-    // A plain word is copied as it is, so it must have no two underscores in a row.
+  if form == :cased and is_verbatim(word) {
+    // The word is copied as it is, so it must have no two underscores in a row.
     prove every at in 1..word.size { word[at - 1] != '_' or word[at] != '_' } by {
       prove not appears_at(word, "__", at - 1)
     }
@@ -78,9 +81,9 @@ pub fn write(edit out: Text, word: Str, form: Form) {
   }
 }
 
-// A digit at the start would run into the length. C++ and GLSL reserve every identifier that has
-// two underscores in a row.
-fn is_plain(word: Str) -> Bool {
+// Whether the cased form can write the word with no escapes. A digit at the start would run into
+// the length. C++ and GLSL reserve every identifier that has two underscores in a row.
+fn is_verbatim(word: Str) -> Bool {
   require not word.is_empty()
 
   word.bytes.skip(0, legal_bytes) == word.size

@@ -9,7 +9,7 @@ fn read_from(text: Str, form: Form = :cased) -> Text? {
   read(edit input, form)
 }
 
-test "a plain word only gains its length" {
+test "a word that needs no escapes only gains its length" {
   expect written("Map") == "3Map"
   expect written("_order_line2") == "12_order_line2"
 }

@@ -3,7 +3,7 @@
 import mangler { demangle_log_bytes, mangle }
 
 // How much of a terminal code has been read.
-type State = text | escape | intermediates | parameters
+type State = text | after_esc | intermediates | parameters
 
 // Reads the bytes one at a time, as a terminal does, and shares none of the package's code.
 fn terminal_codes(log: [u8]) -> List<List<u8>> {
@@ -13,8 +13,8 @@ fn terminal_codes(log: [u8]) -> List<List<u8>> {
     is_last = byte.is_letter() or (byte.is_digit() and state != :parameters)
     if state != :text and is_last { codes.push(copy log[start..=at]) }
     state = match byte {
-      0x1b => :escape
-      '[' if state == :escape => :parameters
+      0x1b => :after_esc
+      '[' if state == :after_esc => :parameters
       ' '..='?' if state == :parameters => :parameters
       ' '..='/' if state != :text => :intermediates
       else => :text

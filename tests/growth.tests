@@ -2,7 +2,7 @@
 // stop some identifiers that are already in use from decoding.
 
 import mangler { demangle, mangle }
-import ./plain
+import ./slow_model
 
 test "a reference may bring the name to exactly 100 times the identifier, and no further" {
   word = "w".repeat(450)
@@ -54,20 +54,20 @@ test "the limit counts a name's bytes, and not its characters" {
   name = "{word},".repeat(1000)
   identifier = mangle(name)
   expect identifier.starts_with("Mg_{spelled}{"KRa".repeat(221)}K{spelled}KRa")
-  expect identifier == plain.identifier(name) and demangle(identifier) == name
+  expect identifier == slow_model.identifier(name) and demangle(identifier) == name
 }
 
-test "each mark and each kind of piece counts as it does in the plain version" {
+test "each mark and each kind of piece counts as it does in the slow model" {
   word = each("w".repeat(700), "é".repeat(350))
   piece = each("W", "W.b", "a.W", "W<b>", "a<W, W>").replace("W", word)
   mark = each(",", ", ", ".", "<", ">")
   name = (piece + mark).repeat(500)
   identifier = mangle(name)
-  expect identifier == plain.identifier(name)
+  expect identifier == slow_model.identifier(name)
   expect name.size <= 100 * identifier.size and demangle(identifier) == name
 
   caseless = mangle(name, form: :caseless)
-  expect caseless == plain.caseless_identifier(name)
+  expect caseless == slow_model.caseless_identifier(name)
   expect name.size <= 100 * caseless.size and demangle(caseless) == name
 }
 
@@ -75,7 +75,7 @@ test "a piece that's spelled out again still uses references for its parts" {
   var name = "Int"
   for _ in 0..13 {
     name = "Pair<{name},{name}>"
-    expect mangle(name) == plain.identifier(name)
-    expect mangle(name, form: :caseless) == plain.caseless_identifier(name)
+    expect mangle(name) == slow_model.identifier(name)
+    expect mangle(name, form: :caseless) == slow_model.caseless_identifier(name)
   }
 }

@@ -1,7 +1,7 @@
 // Tests the option that keeps plain names as they are.
 
 import mangler { demangle, demangle_log, mangle }
-import ./plain
+import ./slow_model
 
 fn keeping(name: Str, reserved: [Text] = []) -> Text { mangle(name, reserved, keep_plain: true) }
 
@@ -82,8 +82,8 @@ test "just the plain names are kept, out of every short one" {
   ascii = List.filled_by(128, code => "{Char(u8(code))}")
   with_each = ascii.flat_map(char => ["{char}a", "a{char}a", "a{char}"])
   for name in names_of(["a", "Z", "0", "_", ".", "é"], 5) + with_each {
-    is_plain = plain.is_plain_name(name)
-    expect keeping(name) == if is_plain { name } else { plain.identifier(name) }
+    is_plain = slow_model.is_plain_name(name)
+    expect keeping(name) == if is_plain { name } else { slow_model.identifier(name) }
     expect demangle(name, keep_plain: true) == if is_plain { some(name) } else { none }
   }
 }
@@ -104,7 +104,7 @@ test "any text decodes to itself, and so does its identifier as a name" (name: T
   expect demangle(keeping(name), keep_plain: true) == name
 
   identifier = mangle(name)
-  expect keeping(identifier) == plain.identifier(identifier)
+  expect keeping(identifier) == slow_model.identifier(identifier)
   expect demangle(keeping(identifier), keep_plain: true) == identifier
 }
 

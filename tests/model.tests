@@ -1,8 +1,8 @@
-// Compares the package with the plain version of its two forms in plain.tests.
+// Compares the package with the model of its two forms in slow_model.tests.
 
 import mangler { demangle, demangle_log, mangle }
 import random
-import ./plain
+import ./slow_model
 
 // Few words, so that they repeat. Their spellings are on both sides of a reference's length.
 table Word | source: Str | spelling: Str {
@@ -34,22 +34,22 @@ fn full_size(name: Name) -> Int {
   }
 }
 
-fn expect_plain_identifier(name: Str) {
+fn expect_model_identifiers(name: Str) {
   identifier = mangle(name)
-  expect identifier == plain.identifier(name)
+  expect identifier == slow_model.identifier(name)
   expect demangle(identifier) == name
 
   caseless = mangle(name, form: :caseless)
-  expect caseless == plain.caseless_identifier(name)
+  expect caseless == slow_model.caseless_identifier(name)
   expect demangle(caseless) == name and demangle(caseless.upper_ascii()) == name
 }
 
 fn expect_agreement(name: Name) {
-  expect_plain_identifier(source(name))
+  expect_model_identifiers(source(name))
   expect mangle(source(name)).size <= "Mg_E".size + full_size(name)
 }
 
-test "mangle agrees with the plain version" (name: Name) { expect_agreement(name) }
+test "mangle agrees with the slow model" (name: Name) { expect_agreement(name) }
 
 fn random_name(edit rng: random.Rng, depth: Int) -> Name {
   word = Word.all[rng.below(Word.all.size)]
@@ -89,10 +89,10 @@ test "any mix of words and marks gets a legal identifier that decodes to it" (to
   identifier = mangle(name)
   expect identifier[0].is_letter() and not identifier.contains("__")
   expect identifier.bytes.all(byte => byte.is_letter() or byte.is_digit() or byte == '_')
-  expect_plain_identifier(name)
+  expect_model_identifiers(name)
 }
 
-test "they agree on any text" (name: Text) { expect_plain_identifier("{name}<{name},{name}") }
+test "they agree on any text" (name: Text) { expect_model_identifiers("{name}<{name},{name}") }
 
 test "they agree on every short name, however its commas and brackets fall" {
   tokens = ["ab", ".", "<", ">", ",", ", "]
@@ -101,7 +101,7 @@ test "they agree on every short name, however its commas and brackets fall" {
     names = names.flat_map(name => tokens.map(token => name + token))
     for name in names {
       // The copies repeat its pieces, both outside brackets and inside them.
-      expect_plain_identifier("{name},{name}<{name}, {name}>{name}")
+      expect_model_identifiers("{name},{name}<{name}, {name}>{name}")
     }
   }
 }
@@ -113,7 +113,7 @@ test "they agree on long runs of words and marks" {
       List.filled_by(1 + rng.below(8), _ => Token.all[rng.below(Token.all.size)].source).join("")
     })
 
-    expect_plain_identifier(List.filled_by(40, _ => phrases[rng.below(phrases.size)]).join(""))
+    expect_model_identifiers(List.filled_by(40, _ => phrases[rng.below(phrases.size)]).join(""))
   }
 }
 
@@ -150,7 +150,7 @@ test "so is a damaged caseless identifier, in either case" {
         capitals = damaged.upper_ascii()
         expect demangle(capitals) == demangle(damaged)
         if demangle(damaged) is some(name) {
-          unpadded = plain.caseless_identifier(name)
+          unpadded = slow_model.caseless_identifier(name)
           expect damaged == unpadded or damaged == unpadded[..unpadded.size - 1] + "xe"
         } else if damaged != "_" + original {
           expect demangle_log(damaged) == damaged and demangle_log(capitals) == capitals

@@ -15,7 +15,7 @@ pub proof fn joins_back(word: Str) {
   }
 }
 
-proof fn plain_is_joined(chars: [Char], form: Form, is_first: Bool) {
+proof fn verbatim_is_joined(chars: [Char], form: Form, is_first: Bool) {
   claim spelled(chars, form, false, is_first) == joined(chars)
 }
 
@@ -23,7 +23,7 @@ proof fn plain_is_joined(chars: [Char], form: Form, is_first: Bool) {
 proof fn has_length(word: Str, form: Form, text: [u8]) {
   require 0 < word.size <= Size.max_items(), text.starts_with(spelling(word, form))
 
-  spec has_u = form == :cased and not is_plain(word)
+  spec has_u = form == :cased and not is_verbatim(word)
   spec has_escapes = form == :caseless or has_u
   spec start = Int(has_u)
   spec length = decimal(word.char_count())
@@ -33,7 +33,7 @@ proof fn has_length(word: Str, form: Form, text: [u8]) {
   claim text[start..].skip(0, digits) == length.size
 
   joins_back(word)
-  plain_is_joined(word.chars.remaining(), form, true)
+  verbatim_is_joined(word.chars.remaining(), form, true)
   prove text[start..].starts_with(length + body)
   number_reads_back_at(text[start..], 0, word.char_count())
 }

@@ -1,4 +1,4 @@
-// A slow, plain version of the two forms, written from README.md. It shares none of the package's
+// A slow, simple model of the two forms, written from README.md. It shares none of the package's
 // code. It descends into brackets by recursion, and compares pieces by their text.
 
 type Writer {
@@ -87,8 +87,8 @@ fn Writer.end_piece(edit self, start: Start) {
 
 fn spelling(word: Str) -> Text {
   chars = word.char_list()
-  is_plain = chars.all(char => char is 'a'..='z' | 'A'..='Z' | '0'..='9' | '_')
-  if is_plain and not word[0].is_digit() and not word.contains("__") { return "{word.size}{word}" }
+  is_legal = chars.all(char => char is 'a'..='z' | 'A'..='Z' | '0'..='9' | '_')
+  if is_legal and not word[0].is_digit() and not word.contains("__") { return "{word.size}{word}" }
 
   var text = "U{chars.size}"
   for at, char in chars {
