@@ -1,4 +1,5 @@
 import ./src/numerals
+import ./tests/helpers { text_runs }
 
 test "each word gets its length, and each mark a letter" {
   expect mangle("main") == "Mg_4mainE"
@@ -94,11 +95,8 @@ test "a reference that's missing, needless or to a later piece isn't valid" {
 }
 
 test "every short name decodes to itself" {
-  tokens = ["ab", "T", ".", "<", ">", ", "]
-  var names: List<Text> = [""]
-  for _ in 0..6 {
-    names = names.flat_map(name => tokens.map(token => name + token))
-    for name in names { expect demangle(mangle(name)) == name }
+  for name in text_runs(["ab", "T", ".", "<", ">", ", "], 6) {
+    expect demangle(mangle(name)) == name
   }
 }
 

@@ -1,3 +1,4 @@
+import /tests/helpers { text_runs }
 import ./encoder
 
 // `demangle` would refuse these anyway, but only after the costly work of encoding them.
@@ -45,15 +46,12 @@ test "no run of codes makes a name whose real identifier is much longer" {
     :caseless => ["ra", last_piece, "1a", "0", "1_2g", "d", "l", "g", "k"]
   }
 
-  var runs: List<Text> = [""], accepted = 0
-  for _ in 0..3 {
-    runs = runs.flat_map(run => steps.map(step => run + step))
-    for run in runs {
-      identifier = "{format.prefix(form)}{start}{run.repeat(20)}{Char(format.end_code(form))}"
-      name = decode(identifier, form) else continue
-      expect encoder.encode(name, form).size <= 3 * identifier.size
-      accepted += 1
-    }
+  var accepted = 0
+  for run in text_runs(steps, 3) {
+    identifier = "{format.prefix(form)}{start}{run.repeat(20)}{Char(format.end_code(form))}"
+    name = decode(identifier, form) else continue
+    expect encoder.encode(name, form).size <= 3 * identifier.size
+    accepted += 1
   }
 
   // Only the word with marks hidden in it is refused whatever follows it.

@@ -1,6 +1,5 @@
 import mangler { demangle, demangle_log, demangle_log_bytes, mangle }
-
-fn caseless(name: Str, reserved: [Text] = []) -> Text { mangle(name, reserved, :caseless) }
+import ./helpers { caseless }
 
 // Returns the text with every other letter a capital.
 fn alternating(text: Str) -> Text {

@@ -1,6 +1,7 @@
 // Compares what a terminal would do with a log before and after a scan.
 
 import mangler { demangle_log_bytes, mangle }
+import ./helpers { byte_runs, caseless }
 
 // How much of a terminal code has been read.
 type State = text | after_esc | intermediates | parameters
@@ -24,20 +25,9 @@ fn terminal_codes(log: [u8]) -> List<List<u8>> {
   codes
 }
 
-// Every log of one to four of these parts.
-fn logs_of(parts: [List<u8>]) -> List<List<u8>> {
-  var logs = List<List<u8>>(), longest: List<List<u8>> = [[]]
-  for _ in 0..4 {
-    longest = longest.flat_map(log => parts.map(part => log + part))
-    logs.extend(longest)
-  }
-
-  logs
-}
-
 test "a scan leaves every terminal code as it was" {
   parts = "\u{1b}|\u{1b}[|(|1|;|m|M|_| |g_1aE|gq_1ae|GQ_1AE|Mg_1aE".bytes.split('|')
-  for log in logs_of(parts.map(part => copy part)) {
+  for log in byte_runs(parts.map(part => copy part), 4) {
     expect terminal_codes(demangle_log_bytes(log)) == terminal_codes(log)
   }
 }
@@ -51,9 +41,9 @@ test "a scan makes no control that the log didn't have" {
   control = each("\u{1b}[2J", "\u{1b}(0", "\u{9b}", "\u{2028}", "\u{202e}", "\u{10fe80}").bytes
   cut = each(1..control.size)
   names = ["", "[", "2J", "®", control.utf8_lossy(), control[cut..].utf8_lossy()]
-  identifiers = names.flat_map(name => [mangle(name), mangle(name, form: :caseless)])
+  identifiers = names.flat_map(name => [mangle(name), caseless(name)])
   parts = [copy control[..cut], copy control[cut..]] + identifiers.map(each => copy each.bytes)
-  for log in logs_of(parts) {
+  for log in byte_runs(parts, 4) {
     scanned = demangle_log_bytes(log)
     expect unsafe_chars(scanned) == unsafe_chars(log)
     expect terminal_codes(scanned) == terminal_codes(log)

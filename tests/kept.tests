@@ -1,6 +1,7 @@
 // Tests the option that keeps plain names as they are.
 
 import mangler { demangle, demangle_log, mangle }
+import ./helpers { text_runs }
 import ./slow_model
 
 fn keeping(name: Str, reserved: [Text] = []) -> Text { mangle(name, reserved, keep_plain: true) }
@@ -66,22 +67,11 @@ test "decoding with the option still reads both forms" {
   expect demangle("Mg_E", keep_plain: true) == ""
 }
 
-// Every name of one to `count` tokens.
-fn names_of(tokens: [Text], count: Int) -> List<Text> {
-  var names = List<Text>(), longest: List<Text> = [""]
-  for _ in 0..count {
-    longest = longest.flat_map(name => tokens.map(token => name + token))
-    names.extend(longest)
-  }
-
-  names
-}
-
 test "just the plain names are kept, out of every short one" {
   // Each ASCII character is tried at the start, in the middle and at the end.
   ascii = List.filled_by(128, code => "{Char(u8(code))}")
   with_each = ascii.flat_map(char => ["{char}a", "a{char}a", "a{char}"])
-  for name in names_of(["a", "Z", "0", "_", ".", "é"], 5) + with_each {
+  for name in text_runs(["a", "Z", "0", "_", ".", "é"], 5) + with_each {
     is_plain = slow_model.is_plain_name(name)
     expect keeping(name) == if is_plain { name } else { slow_model.identifier(name) }
     expect demangle(name, keep_plain: true) == if is_plain { some(name) } else { none }
@@ -90,7 +80,7 @@ test "just the plain names are kept, out of every short one" {
 
 test "names that are made of bits of identifiers never share one" {
   var owners = Map<Text, Text>()
-  for name in names_of(["Mg_", "mgq_", "MGQ_", "1", "4", "a", "X", "E", "e"], 4) {
+  for name in text_runs(["Mg_", "mgq_", "MGQ_", "1", "4", "a", "X", "E", "e"], 4) {
     caseless = mangle(name, form: :caseless)
     for identifier in [keeping(name), keeping(name, [name]), caseless, caseless.upper_ascii()] {
       expect owners.get_or_insert(identifier, name) == name

@@ -1,4 +1,5 @@
 import mangler { Form, demangle, demangle_log, demangle_log_bytes, mangle }
+import ./helpers { caseless, text_runs }
 
 test "every identifier in a log is made readable" {
   log = "a.c:3: undefined `Mg_4shopD3MapL4TextC4ListLRdGGE'\r\n  in Mg_4mainXE(Mg_U4caf_IzE*)\n"
@@ -202,8 +203,6 @@ test "behind an underscore, a name has the same escapes and is decoded just once
   expect_becomes("_Mg_6Mg_1aEE", "_Mg_1aE")
 }
 
-fn caseless(name: Str) -> Text { mangle(name, form: :caseless) }
-
 fn capitals(name: Str) -> Text { caseless(name).upper_ascii() }
 
 test "a log may mix the forms, and have a caseless identifier in any case" {
@@ -232,15 +231,11 @@ test "a caseless identifier that's cut short is left alone" {
 
 test "a caseless identifier is read behind just what a cased one is" {
   // These make whole and broken terminal codes, some of which end in a prefix's first letter.
-  steps = ["\u{1b}", "[", "(", "1", ";", "m", "M", "g", "_", " ", "é"]
-  var leads: List<Text> = [""]
-  for _ in 0..4 {
-    leads = leads.flat_map(lead => steps.map(step => lead + step))
-    for lead in leads {
-      is_read = demangle_log("{lead}Mg_1aE") == "{lead}a"
-      for identifier in ["mgq_1ae", "MGQ_1AE"] {
-        expect_becomes(lead + identifier, lead + if is_read { "a" } else { identifier })
-      }
+  steps: List<Text> = ["\u{1b}", "[", "(", "1", ";", "m", "M", "g", "_", " ", "é"]
+  for lead in text_runs(steps, 4) {
+    is_read = demangle_log("{lead}Mg_1aE") == "{lead}a"
+    for identifier in ["mgq_1ae", "MGQ_1AE"] {
+      expect_becomes(lead + identifier, lead + if is_read { "a" } else { identifier })
     }
   }
 }

@@ -2,6 +2,7 @@
 
 import mangler { demangle, demangle_log, mangle }
 import random
+import ./helpers { text_runs }
 import ./slow_model
 
 // Few words, so that they repeat. Their spellings are on both sides of a reference's length.
@@ -95,14 +96,9 @@ test "any mix of words and marks gets a legal identifier that decodes to it" (to
 test "they agree on any text" (name: Text) { expect_model_identifiers("{name}<{name},{name}") }
 
 test "they agree on every short name, however its commas and brackets fall" {
-  tokens = ["ab", ".", "<", ">", ",", ", "]
-  var names: List<Text> = [""]
-  for _ in 0..5 {
-    names = names.flat_map(name => tokens.map(token => name + token))
-    for name in names {
-      // The copies repeat its pieces, both outside brackets and inside them.
-      expect_model_identifiers("{name},{name}<{name}, {name}>{name}")
-    }
+  for name in text_runs(["ab", ".", "<", ">", ",", ", "], 5) {
+    // The copies repeat its pieces, both outside brackets and inside them.
+    expect_model_identifiers("{name},{name}<{name}, {name}>{name}")
   }
 }
 
@@ -117,45 +113,44 @@ test "they agree on long runs of words and marks" {
   }
 }
 
+// Each way to damage one place in an identifier. One of the characters goes in front of what's
+// there or replaces it, or what's there is dropped. This has the original too.
+fn damaged_copies(original: Str, chars: Str) -> List<Text> {
+  patches = [""] + chars.char_list().map(char => "{char}")
+  var copies = List<Text>()
+  for at in 0..original.size {
+    for patch in patches {
+      copies.push(original[..at] + patch + original[at..])
+      copies.push(original[..at] + patch + original[at + 1..])
+    }
+  }
+
+  copies
+}
+
 test "a damaged identifier is refused, unless it's now another name's" {
   original = mangle("io.Map<é, io.Map<T,Text>, Text>")
-  for at in 0..original.size {
-    for code in [
-      "", "0", "1", "2", "_", "a", "c", "B", "C", "D", "E", "G", "K", "L", "R", "U", "X",
-    ] {
-      for damaged in [
-        original[..at] + code + original[at..],
-        original[..at] + code + original[at + 1..],
-      ] {
-        if demangle(damaged) is some(name) {
-          expect damaged == mangle(name) or damaged == mangle(name, [mangle(name)])
-        } else if damaged == "_" + original {
-          expect demangle_log(damaged) == "_io.Map<é, io.Map<T,Text>, Text>"
-        } else {
-          expect demangle_log(damaged) == damaged
-        }
-      }
+  for damaged in damaged_copies(original, "012_acBCDEGKLRUX") {
+    if demangle(damaged) is some(name) {
+      expect damaged == mangle(name) or damaged == mangle(name, [mangle(name)])
+    } else if damaged == "_" + original {
+      expect demangle_log(damaged) == "_io.Map<é, io.Map<T,Text>, Text>"
+    } else {
+      expect demangle_log(damaged) == damaged
     }
   }
 }
 
 test "so is a damaged caseless identifier, in either case" {
   original = mangle("io.Map<é, io.Map<T,to_E>, to_E>", form: :caseless)
-  for at in 0..original.size {
-    for code in [""] + "0123456789_abcdefghijklmnopqrstuvwxyz".char_list().map(char => "{char}") {
-      for damaged in [
-        original[..at] + code + original[at..],
-        original[..at] + code + original[at + 1..],
-      ] {
-        capitals = damaged.upper_ascii()
-        expect demangle(capitals) == demangle(damaged)
-        if demangle(damaged) is some(name) {
-          unpadded = slow_model.caseless_identifier(name)
-          expect damaged == unpadded or damaged == unpadded[..unpadded.size - 1] + "xe"
-        } else if damaged != "_" + original {
-          expect demangle_log(damaged) == damaged and demangle_log(capitals) == capitals
-        }
-      }
+  for damaged in damaged_copies(original, "0123456789_abcdefghijklmnopqrstuvwxyz") {
+    capitals = damaged.upper_ascii()
+    expect demangle(capitals) == demangle(damaged)
+    if demangle(damaged) is some(name) {
+      unpadded = slow_model.caseless_identifier(name)
+      expect damaged == unpadded or damaged == unpadded[..unpadded.size - 1] + "xe"
+    } else if damaged != "_" + original {
+      expect demangle_log(damaged) == damaged and demangle_log(capitals) == capitals
     }
   }
 }

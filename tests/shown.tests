@@ -1,6 +1,7 @@
 // Tests that a reader can tell which name a log or a refusal shows.
 
 import mangler { demangle_log, mangle, mangle_within }
+import ./helpers { text_runs }
 
 // Reads every `\u{` as the start of an escape, and all else as it stands.
 fn read_back(shown: Str) -> Text? {
@@ -24,12 +25,8 @@ fn expect_reads_back(name: Str) {
 }
 
 test "every short name that's made of bits of escapes can be read back" {
-  parts = [`\`, "u", `{`, `u{`, `a}`, `5c}`, "\n", "\u{200b}", "é"]
-  var names: List<Text> = [""]
-  for _ in 0..5 {
-    names = names.flat_map(name => parts.map(part => name + part))
-    for name in names { expect_reads_back(name) }
-  }
+  parts: List<Text> = [`\`, "u", `{`, `u{`, `a}`, `5c}`, "\n", "\u{200b}", "é"]
+  for name in text_runs(parts, 5) { expect_reads_back(name) }
 }
 
 test "so can any other" (name: Text) {
