@@ -2,6 +2,9 @@
 // that was quadratic or recursive would hang or crash here.
 
 import mangler { Form, demangle, demangle_log, mangle, mangle_within }
+import /src/format
+import /src/numerals
+import /src/words
 
 data WrongAnswer { case: Text }
 
@@ -13,6 +16,52 @@ fn check(case: Str, is_right: fn() -> Bool) {
 
 fn reads_back(name: Str, form: Form) -> Bool { demangle(mangle(name, form: form)) == name }
 
+// These write the parts of a forged identifier.
+fn word(text: Str, form: Form) -> Text {
+  var out = ""
+  words.write(edit out, text, form)
+  out
+}
+
+fn reference(piece: Size, form: Form) -> Text {
+  var out = Text.of([format.reference_code(form)])
+  numerals.write(edit out, piece, form)
+  out
+}
+
+fn mark(kind: format.Mark, form: Form) -> Text { Text.of([format.mark_code(kind, form)]) }
+
+fn forged(codes: Str, form: Form) -> Text {
+  "{format.prefix(form)}{codes}{Char(format.end_code(form))}"
+}
+
+// Its references would double its name 24 times, as in `Pair<Pair<Int,Int>,Pair<Int,Int>>`.
+fn doubling_forgery(form: Form) -> Text {
+  open = mark(:open, form)
+  var codes = word("Pair", form) + open + (reference(0, form) + open).repeat(23) + word("Int", form)
+  for piece in 1..=24 {
+    codes.add(mark(:comma, form) + reference(piece, form) + mark(:close, form))
+  }
+
+  forged(codes, form)
+}
+
+// The next two stand for paths of 30 million words or more, which would take gigabytes to encode.
+// This one has a path of 120 words, and then splices in a reference to all of it 250,000 times.
+fn spliced_forgery(form: Form) -> Text {
+  dot = mark(:dot, form)
+  path = word("a", form) + (dot + word("a", form)).repeat(119)
+
+  // The first word is piece 0. Each later word is one more, and so is the path that it ends.
+  forged(path + (dot + reference(2 * 119, form)).repeat(250_000), form)
+}
+
+// This one hides 140 dots in its first word, and then refers to that word 250,000 times.
+fn hidden_forgery(form: Form) -> Text {
+  repeats = (mark(:dot, form) + reference(0, form)).repeat(250_000)
+  forged(word("a.".repeat(140), form) + repeats, form)
+}
+
 fn check_names(form: Form) {
   nested = "List<".repeat(250_000) + "Int" + ">".repeat(250_000)
   check("two types, each 250,000 levels deep", () => reads_back("Pair<{nested}, {nested}>", form))
@@ -20,8 +69,8 @@ fn check_names(form: Form) {
   path = "ab.".repeat(250_000) + "end"
   check("two paths, each of 250,000 words", () => reads_back("Pair<{path}, {path}>", form))
 
-  words = List.filled_by(250_000, i => "w{i}").join(", ")
-  check("250,000 different arguments, twice", () => reads_back("Row<{words}, {words}>", form))
+  row = List.filled_by(250_000, i => "w{i}").join(", ")
+  check("250,000 different arguments, twice", () => reads_back("Row<{row}, {row}>", form))
   check("a word of a million foreign characters", () => reads_back("名".repeat(1_000_000), form))
 
   check("100,000 ordinary names", () => {
@@ -53,34 +102,58 @@ fn check_kept_names() {
   taken = mangle(("w".repeat(2000) + ",").repeat(10_000))
   check("the identifier of a name of 20 MB", () => is_given(taken, mangle(taken)))
 
-  forged = "Mg_1a" + "D1a".repeat(119) + "DRJe".repeat(250_000) + "E"
-  check("a forged identifier", () => is_given(forged, forged))
+  spliced = spliced_forgery(:cased)
+  check("a forged identifier", () => is_given(spliced, spliced))
 }
 
-fn check_logs() {
+// A database may report a caseless identifier in capitals.
+fn as_reported(identifier: Str, form: Form) -> Text {
+  if form == :caseless { identifier.upper_ascii() } else { identifier }
+}
+
+// A line from the kind of program that uses this form.
+table error_line(form: Form) -> Str {
+  :cased    => "2027-01-07T09:00:00Z error: worker 12 found no definition of `NAME' in orders.o\n"
+  :caseless => "2027-01-07T09:00:00Z ERROR: relation \"NAME\" does not exist at character 15\n"
+}
+
+// Identifiers, terminal codes and a numeral that start and never end.
+fn endless_starts(form: Form) -> Text {
+  match form {
+    :cased => "Mg_9".repeat(2_000_000) + "\u{1b}[1;".repeat(2_000_000)
+    :caseless => {
+      "mgq_9".repeat(2_000_000)
+        + " _MGQ_".repeat(2_000_000)
+        + "\u{1b}[mgq_".repeat(2_000_000)
+        + " mgq_1ar{"0".repeat(8_000_000)}"
+    }
+  }
+}
+
+fn check_logs(form: Form) {
   name = "shop.Map<Text, List<Text>>"
-  line = "2027-01-07T09:00:00Z error: worker 12 found no definition of `NAME' in orders.o\n"
-  log = line.replace("NAME", mangle(name)).repeat(200_000)
-  readable = line.replace("NAME", name).repeat(200_000)
+  identifier = as_reported(mangle(name, form: form), form)
+  log = error_line(form).replace("NAME", identifier).repeat(200_000)
+  readable = error_line(form).replace("NAME", name).repeat(200_000)
   check("a log of 200,000 lines", () => demangle_log(log) == readable)
 
+  false_length = as_reported(forged("999999999999a", form), form)
+  hostile = "{doubling_forgery(form)} {false_length}\n".repeat(20_000)
+  check("a hostile log of 20,000 lines", () => demangle_log(hostile) == hostile)
+
+  spliced = spliced_forgery(form)
+  hidden = hidden_forgery(form)
+  check("two forged paths", () => demangle(spliced) is none and demangle(hidden) is none)
+
+  endless = endless_starts(form)
+  check("a log of starts that never end", () => demangle_log(endless) == endless)
+}
+
+fn check_underscores() {
   symbols = "_Mg_4mainE __Mg_4mainE ".repeat(500_000)
   check("a log of a million words with underscores in front", () => {
     demangle_log(symbols) == "_main __Mg_4mainE ".repeat(500_000)
   })
-
-  // Each line's references would double its name 24 times, or its length is a lie.
-  doubling = "bcdefghijklmnopqrstuvwxy".char_list().map(digit => "KR{digit}G").join("")
-  hostile = "Mg_4PairL{"RaL".repeat(23)}3Int{doubling}E Mg_999999999999aE\n".repeat(20_000)
-  check("a hostile log of 20,000 lines", () => demangle_log(hostile) == hostile)
-
-  // These stand for paths of 30 million words, which would take gigabytes to encode.
-  spliced = "Mg_1a" + "D1a".repeat(119) + "DRJe".repeat(250_000) + "E"
-  hidden = "Mg_U280" + "a_Bu".repeat(140) + "DRa".repeat(250_000) + "E"
-  check("two forged paths", () => demangle(spliced) is none and demangle(hidden) is none)
-
-  endless = "Mg_9".repeat(2_000_000) + "\u{1b}[1;".repeat(2_000_000)
-  check("a log of starts that never end", () => demangle_log(endless) == endless)
 
   underscores = "_".repeat(8_000_000) + " " + "_Mg_".repeat(2_000_000) + " _Mg_".repeat(2_000_000)
   check("a log of underscores that lead nowhere", () => demangle_log(underscores) == underscores)
@@ -100,39 +173,17 @@ fn check_escapes_and_codes() {
   check("a log of 2 million identifiers that are left alone", () => demangle_log(kept) == kept)
 }
 
-fn check_caseless_logs() {
-  name = "shop.Map<Text, List<Text>>"
-  line = "2027-01-07T09:00:00Z ERROR: relation \"NAME\" does not exist at character 15\n"
-  log = line.replace("NAME", mangle(name, form: :caseless).upper_ascii()).repeat(200_000)
-  readable = line.replace("NAME", name).repeat(200_000)
-  check("a log of 200,000 lines, in capitals", () => demangle_log(log) == readable)
-
-  doubling = "bcdefghijklmnopqrstuvwxy".char_list().map(digit => "kr{digit}g").join("")
-  hostile = "mgq_4_pairl{"ral".repeat(23)}3_int{doubling}e MGQ_999999999999AE\n".repeat(20_000)
-  check("a hostile caseless log of 20,000 lines", () => demangle_log(hostile) == hostile)
-
-  spliced = "mgq_1a" + "d1a".repeat(119) + "dr9e".repeat(250_000) + "e"
-  hidden = "mgq_280" + "a_2u".repeat(140) + "dra".repeat(250_000) + "e"
-  check("two forged caseless paths", () => demangle(spliced) is none and demangle(hidden) is none)
-
-  endless = "mgq_9".repeat(2_000_000)
-    + " _MGQ_".repeat(2_000_000)
-    + "\u{1b}[mgq_".repeat(2_000_000)
-    + " mgq_1ar{"0".repeat(8_000_000)}"
-  check("a log of caseless starts that never end", () => demangle_log(endless) == endless)
-}
-
 fn main() {
   for form in Form.all {
     Console.print("The {form} form")
     check_names(form)
+    check_logs(form)
   }
 
   Console.print("Keeping plain names")
   check_kept_names()
 
-  Console.print("Logs")
-  check_logs()
+  Console.print("Underscores, escapes and terminal codes")
+  check_underscores()
   check_escapes_and_codes()
-  check_caseless_logs()
 }
