@@ -39,7 +39,8 @@ pub fn mangle(
   claim never panics
   claim terminates
 
-  // The first law in proved.stet relies on this, since `demangle` could run out of memory.
+  // `different_names_get_different_identifiers` in proved.stet relies on this, since `demangle`
+  // could run out of memory.
   claim is_kept or (decoder.decode(result, form) returns _ and decoder.decode(result, form) == name)
 
   // References never make it longer.

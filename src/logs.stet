@@ -181,6 +181,14 @@ pub spec fn is_terminal_code(log: [u8], start: Int, end: Int) -> Bool {
     }
 }
 
+// Whether a terminal code would have bytes on both sides of a cut just before `log[at]`. A cut at
+// either end of a code leaves it whole.
+pub spec fn cuts_terminal_code(log: [u8], at: Int) -> Bool {
+  any start in 0..at {
+    any end in at + 1..log.size + 1 { is_terminal_code(log, start, end) }
+  }
+}
+
 // The scan isn't in the middle of a word, unless it has passed just the underscore before a prefix.
 // Nor is it in a terminal code.
 spec fn is_between_tokens(log: [u8], at: Int) -> Bool {
@@ -190,7 +198,5 @@ spec fn is_between_tokens(log: [u8], at: Int) -> Bool {
       or not is_word_byte(log[at])
       or can_start_word(log, at)
       or (can_start_identifier(log, at) and has_prefix_at(log, at)))
-    and every start in 0..at {
-      every end in at + 1..log.size + 1 { not is_terminal_code(log, start, end) }
-    }
+    and not cuts_terminal_code(log, at)
 }

@@ -50,10 +50,7 @@ pub proof fn ignores_after(log: [u8], cut: Int, at: Int) {
 // So is what comes after a place where a word can start, unless that's inside a terminal code.
 pub proof fn ignores_before(log: [u8], cut: Int, at: Int) {
   require 0 <= cut <= at <= log.size, can_start_word(log, cut)
-  require every start in 0..cut {
-    every end in cut + 1..log.size + 1 { not is_terminal_code(log, start, end) }
-  }
-
+  require not cuts_terminal_code(log, cut)
   decreases log.size - at
 
   spec after = log[cut..]
