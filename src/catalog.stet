@@ -6,6 +6,7 @@
 import ./format { Mark }
 
 // Stands for a text. Two texts that are put together in the same way have the same id.
+// It's a position in a map, so it has the range of a Size, whose largest value is 2^56.
 pub type Id = distinct Int where 0 <= it <= 1 << 56
 
 // How a text is put together.

@@ -31,6 +31,8 @@ pub fn is_always_escaped(char: Char) -> Bool {
   char.is_unsafe_to_print() or char is '\u{ad}' | '\u{200b}' | '\u{2060}' | '\u{feff}'
 }
 
+// This is a function so that its claim is proved by itself. With the call of `hex` in `printable`,
+// the prover can't show that the loop keeps its invariant.
 fn code_point_in_hex(char: Char) -> Text {
   claim result == hex_digits(Int(char))
 

@@ -43,7 +43,8 @@ pub fn scan(log: [u8]) -> List<u8> {
   out
 }
 
-// Returns the name that the token stands for. Returns none if it has none, or if that's empty.
+// Returns the name that the token stands for. Returns none if it's no identifier, or if the name is
+// empty.
 fn nonempty_name(token: [u8]) -> Text? {
   claim result == nonempty_name_spec(token, 0, token.size)
 
@@ -118,11 +119,13 @@ pub spec fn readable(log: [u8], at: Int) -> [u8] {
   }
 }
 
-// What `demangle` makes of a part of the log, unless that's the empty name.
+// The spec of `nonempty_name`: what `demangle` makes of a part of the log, if it isn't empty.
 spec fn nonempty_name_spec(log: [u8], start: Int, end: Int) -> Text? {
   require 0 <= start <= end <= log.size
   claim if result is not none { end > start and has_prefix_at(log[start..end], 0) }
 
+  // A proof's log has no limit on its size, but `demangle` is ordinary code, whose text has one. No
+  // real word is this long. Without this test, claims that use this spec would inherit the limit.
   if end - start > Size.max_items() { return none }
   word = try log[start..end].utf8()
   if demangle(word) returns some(name) and not name.is_empty() { return name }

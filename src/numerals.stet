@@ -132,7 +132,9 @@ pub fn read(edit input: Scanner, form: Form) -> Size? {
 // A numeral's value and how many bytes follow it, given the value of its digits before `text`.
 spec fn parsed(text: [u8], form: Form, so_far: Int) -> (Int, Int)? {
   digit = try text.first()
-  if so_far > 1 << 56 { return none }
+
+  // `read` gives up on a number that's too large for a Size, so this has to as well.
+  if so_far > Size.largest() { return none }
   match digit {
     'a'..='z' => (so_far * radix + digit - 'a', text.size - 1)
     'A'..='Z' if form == :cased => parsed(text[1..], form, so_far * radix + digit - 'A')
